@@ -1,9 +1,11 @@
 // A town's tiles, and the way from one street tile to another.
+import json { Json }
 
 pub const columns = 12
 pub const rows = 7
 
 pub data Spot { x: Int, y: Int }
+Spot is Json
 
 // Distances are compared by their squares, which keeps them exact.
 pub fn Spot.squared_distance(self, other: Spot) -> Int {

@@ -1,17 +1,4 @@
-import ./drawn_map
-
-// The street at the bottom right is cut off from the rest.
-pub const sample_town = drawn_map.read_town("""
-  ^#########^^
-  ......^^^^^^
-  .~~~~=~~~~~~
-  ......^^^^^^
-  ^^^^^^^^^^^^
-  ^^^^^^^^^^..
-  ^^^^^^^^^^^^
-  """)
-
-pub fn spots(pairs: [(Int, Int)]) -> List<Spot> { pairs.map(((x, y)) => Spot { x, y }) }
+import ./samples { sample_town, spots }
 
 test "the shortest way goes over the bridge" {
   var path = spots([(4, 1)])
