@@ -1,0 +1,43 @@
+// What one morning's puzzle is made of.
+import ./drawn_map
+import ./errand { Errand }
+import ./person { Person }
+import ./town { Spot, Town }
+import ./tune { Tune }
+
+pub data Resident { key person: Person, home: Spot, destination: Spot? }
+
+// Viola asks for a song's opening, and plays the rest once she hears it. Each note of `chords` is
+// the root of a chord for her left hand.
+pub data Song { title: Text, opening: Tune, rest: Tune, chords: Tune }
+
+pub data Setting { town: Town, residents: List<Resident> }
+
+pub data Puzzle {
+  // Progress is saved under this name, so it mustn't change.
+  id: Text,
+  title: Text,
+  story: Text,
+  first_tune: Tune,
+  song: Song,
+  deadline: Size,
+  setting: Setting,
+}
+
+// The residents are in the order of `Person.all`, so Bruno is the first and Viola is the last.
+pub fn Setting.new(drawing: Str) -> Setting {
+  residents = Person.all.filter_map(person => {
+    home = try drawn_map.find(drawing, person.title[0])
+    Resident { person, home, destination: drawn_map.find(drawing, person.name[0]) }
+  })
+
+  Setting { town: drawn_map.read_town(drawing), residents }
+}
+
+// Returns none for those who stay where they are all morning.
+pub fn Resident.errand(self, deadline: Int) -> Errand? {
+  Errand { from: @home.doorstep(), to: (try @destination).doorstep(), deadline }
+}
+
+// Every morning begins at seven.
+pub fn clock_time(minute: Int) -> Text { "7:{minute.zero_pad(2)}" }
