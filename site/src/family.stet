@@ -1,0 +1,48 @@
+// The family of tunes that a schedule leads to.
+import ./earshot { Actor, Version }
+import ./person { Person }
+import ./schedule { Schedule }
+import ./tune { Tune, is_match }
+
+// The people whom a tune has passed through, starting with Bruno.
+pub type Lineage = List<Person>
+
+pub data Member { key person: Person, tune: Tune, minute: Int, lineage: Lineage }
+
+// It has a member for each person who gets a tune, in the order of the schedule.
+pub data Family { members: List<Member> }
+
+pub fn Family.of(schedule: Schedule) -> Family {
+  people = schedule.entries.map(entry => entry.resident.person)
+  actors = schedule.entries.map(entry => {
+    person = entry.resident.person
+    Actor { habit: person.habit, can_whistle: person != :viola, outing: entry.outing }
+  })
+
+  versions = earshot.spread(actors, schedule.puzzle.first_tune, schedule.puzzle.deadline)
+  var members = List<Member>()
+  for i, person in people {
+    version = versions[i] else continue
+    lineage = lineage_of(i, people, versions)
+    members.push(Member { person, tune: version.tune, minute: version.minute, lineage })
+  }
+
+  Family { members }
+}
+
+fn lineage_of(place: Int, people: [Person], versions: [Version?]) -> Lineage {
+  teacher = versions[place]?.teacher else return [people[place]]
+  lineage_of(teacher, people, versions) + [people[place]]
+}
+
+pub fn Member.teacher(self) -> Person? { @lineage.get(@lineage.size - 2) }
+
+pub fn Family.member(self, person: Person) -> Member? {
+  try @members.first_where(member => member.person == person)
+}
+
+pub fn Member.wins(self, wanted: Tune) -> Bool {
+  claim result == (@person == :viola and @tune == wanted)
+
+  @person == :viola and is_match(@tune, wanted)
+}

@@ -1,0 +1,77 @@
+import ./errand { Plan }
+import ./puzzles
+import ./solutions { move, scheduled, solutions }
+import ./town { all_spots }
+import ./tune { parse }
+
+fn is_won(schedule: Schedule) -> Bool {
+  Family.of(schedule).members.any(member => member.wins(schedule.puzzle.song.opening))
+}
+
+test "every puzzle can be won, and none is won already" {
+  index = each(0..puzzles.all.size)
+  expect not is_won(scheduled(index, []))
+  expect is_won(scheduled(index, solutions[index]))
+}
+
+test "each member has their tune, their minute and their lineage" {
+  family = Family.of(scheduled(0, [move(:pip, 3, [])]))
+  shorter = parse("E3 D1 C2 D2 E2")
+  expect family.members[1..] == [
+    Member { person: :pip, tune: shorter, minute: 3, lineage: [:bruno, :pip] },
+    Member { person: :viola, tune: shorter, minute: 10, lineage: [:bruno, :pip, :viola] },
+  ]
+  expect family.members[0].teacher() is none
+  expect family.members[2].teacher() == :pip
+}
+
+test "those who hear nothing aren't in the family" {
+  expect Family.of(scheduled(0, [])).members.map(member => member.person) == [:bruno]
+}
+
+type Small = Int where 0 <= it < 12
+data Wish { who: Small, departure: Small, stop: u8 }
+
+// A plain retelling of the rules, which keeps only who knows what at the start of each minute.
+fn retell(schedule: Schedule) -> Map<Person, Member> {
+  var known = Map<Person, Member>()
+  known[:bruno] = Member {
+    person: :bruno,
+    tune: schedule.puzzle.first_tune,
+    minute: -1,
+    lineage: [:bruno],
+  }
+
+  for minute in 0..=schedule.puzzle.deadline {
+    outdoors =
+      schedule.entries.filter_map(it => (it.resident.person, try it.outing.spot_at(minute)))
+    whistlers = outdoors.filter(((person, _)) => known.has(person) and person != :viola)
+    for (person, here) in outdoors {
+      (teacher, there) =
+        whistlers.min_by(it => (here.squared_distance(it.1), Int(it.0))) else continue
+      if known.has(person) or (here.x - there.x).abs() > 1 or (here.y - there.y).abs() > 1 {
+        continue
+      }
+
+      source = known.get(teacher) else panic("a whistler knows a tune")
+      tune = person.habit.apply(source.tune)
+      known[person] = Member { person, tune, minute, lineage: source.lineage + [person] }
+    }
+  }
+
+  known
+}
+
+test "any plans give the family that a plain retelling does" (index: Small, wishes: List<Wish>) {
+  var schedule = scheduled(index % puzzles.all.size, [])
+  streets = all_spots.filter(spot => schedule.puzzle.setting.town.is_street(spot))
+  for wish in wishes {
+    person = schedule.entries[wish.who % schedule.entries.size].resident.person
+    plan = Plan { departure: wish.departure, stops: [streets[Int(wish.stop) % streets.size]] }
+    schedule.set_plan(person, plan) catch _ {
+      schedule.set_plan(person, Plan { ..plan, stops: [] })
+    }
+  }
+
+  expect Family.of(schedule).members == retell(schedule).values().sorted_by(it => Int(it.person))
+}
