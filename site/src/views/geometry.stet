@@ -1,0 +1,31 @@
+// Where things are in the picture of the town.
+import ../rules/town { Spot, columns, rows }
+
+pub const tile = 60
+pub const width = columns * tile
+pub const height = rows * tile
+
+pub data Point { x: F64, y: F64 }
+
+pub fn center(spot: Spot) -> Point {
+  Point { x: F64(spot.x * tile + tile / 2), y: F64(spot.y * tile + tile / 2) }
+}
+
+pub fn Point.coordinates(self) -> Text { "{@x.to_fixed(1)} {@y.to_fixed(1)}" }
+
+pub fn Point.translation(self) -> Text { "translate({@coordinates()})" }
+
+// Lines that join each of these tiles to its neighbors, for a wide stroke to turn into a street or
+// a river. A diagonal fills the middle of each square of four.
+pub fn network(spots: [Spot]) -> Text {
+  var lines = ""
+  for spot in spots {
+    start = "M {center(spot).coordinates()}"
+    (right, below) = (spots.has(spot.moved(1, 0)), spots.has(spot.moved(0, 1)))
+    lines.add("{start} h {if right { tile } else { 0 }} ")
+    if below { lines.add("{start} v {tile} ") }
+    if right and below and spots.has(spot.moved(1, 1)) { lines.add("{start} l {tile} {tile} ") }
+  }
+
+  lines
+}

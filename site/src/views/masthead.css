@@ -1,0 +1,36 @@
+header {
+  display: flex;
+  flex-wrap: wrap;
+  align-items: center;
+  gap: 0.5rem 1rem;
+  padding-block: 0.6rem;
+}
+
+h1 { margin: 0 auto 0 0; font-size: clamp(1.25rem, 5vw, 1.7rem); }
+em { color: var(--primary-text); font-weight: 400; }
+
+.mornings { gap: 0.3rem; margin: 0; padding: 0; border: 0; box-shadow: none; overflow: visible; }
+
+.mornings :global([role="tab"]) {
+  position: relative;
+  justify-content: center;
+  width: 2.1rem;
+  min-width: 0;
+  height: 2.1rem;
+  min-height: 0;
+  padding: 0;
+  border: 1px solid var(--rule);
+  border-radius: 50%;
+  background: var(--paper);
+  box-shadow: none;
+}
+
+.mornings :global([aria-selected="true"]) {
+  border-color: var(--primary);
+  background: var(--primary);
+  color: var(--primary-foreground);
+}
+
+@media (width < 44rem) {
+  .mornings { order: 1; justify-content: space-between; width: 100%; gap: 0; }
+}

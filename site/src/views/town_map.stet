@@ -1,0 +1,10 @@
+// The map of the town.
+import ../game
+import ./geometry
+import ./scenery { Scenery }
+
+pub view TownMap() {
+  <svg id="town" viewBox="0 0 {geometry.width} {geometry.height}" role="img" aria-label="The town">
+    <Scenery setting={game.puzzle.setting}/>
+  </svg>
+}
