@@ -40,7 +40,7 @@ main { max-width: 86rem; margin-inline: auto; padding: 0 clamp(0.5rem, 2vw, 1.25
   box-shadow: 0 0 0 1px var(--rule), 0 6px 18px -10px #5a3a1a66;
 }
 
-.panel h2 { margin: 0; font-size: 1.2rem; }
+.panel h2 { margin: 0; font-family: var(--font-heading); font-size: 1.25rem; line-height: 1.2; }
 .panel p { margin: 0; }
 
 .board {
@@ -64,3 +64,21 @@ main { max-width: 86rem; margin-inline: auto; padding: 0 clamp(0.5rem, 2vw, 1.25
       "family family" auto / minmax(0, 3fr) minmax(28rem, 2fr);
   }
 }
+
+/* A tune that plays when it's pressed. */
+.tune-card {
+  display: grid;
+  grid-template-columns: minmax(0, 1fr);
+  align-content: start;
+  padding: 0.35rem 0.5rem;
+  border: 1px solid color-mix(in srgb, var(--coat) 40%, var(--paper));
+  border-radius: 10px;
+  background: color-mix(in srgb, var(--coat) 7%, var(--paper));
+  font-size: 0.85rem;
+  line-height: 1.2;
+  text-align: start;
+}
+
+button.tune-card:hover { background: color-mix(in srgb, var(--coat) 15%, var(--paper)); }
+.tune-card .tune { width: 100%; height: 3.1rem; }
+.card-title { display: flex; align-items: center; justify-content: space-between; gap: 0.35rem; }

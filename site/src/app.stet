@@ -1,17 +1,18 @@
 // A puzzle about steering a whistled tune through a town of people who mishear it.
 import widgets/tabs
-import ./game
+import ./sound/speaker { Speaker }
+import ./sound/synth { Synth }
 import ./views/masthead { Masthead }
+import ./views/request { Request }
 import ./views/town_map { TownMap }
+
+with Speaker = Synth {}
 
 view Page() {
   <main>
     <Masthead/>
     <tabs.Panel id="mornings" class="board">
-      <section class="panel request">
-        <h2>{game.puzzle.title}</h2>
-        <p>{game.puzzle.story}</p>
-      </section>
+      <Request/>
       <section class="panel stage" aria-label="The morning">
         <TownMap/>
       </section>

@@ -1,0 +1,13 @@
+// What the page tests share: a speaker to listen in on, and the steps of playing the game.
+import ./sound/score { Tone }
+import ./sound/speaker { Speaker }
+
+pub data Silent {}
+
+pub Silent is Speaker {
+  fn play(self, _tones: List<Tone>, _pan: F64) {}
+  fn hush(self) {}
+}
+
+// The frequencies of some tones, to the nearest hertz.
+pub fn hertz(tones: [Tone]) -> Text { tones.map(tone => tone.hertz.to_fixed(0)).join(" ") }
