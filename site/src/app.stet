@@ -4,6 +4,7 @@ import ./sound/speaker { Speaker }
 import ./sound/synth { Synth }
 import ./views/masthead { Masthead }
 import ./views/request { Request }
+import ./views/timetable { Timetable }
 import ./views/town_map { TownMap }
 
 with Speaker = Synth {}
@@ -16,6 +17,7 @@ view Page() {
       <section class="panel stage" aria-label="The morning">
         <TownMap/>
       </section>
+      <Timetable/>
     </tabs.Panel>
   </main>
 }

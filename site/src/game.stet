@@ -1,7 +1,30 @@
 // The puzzle that's open, and the player's plans for it.
+import ./jukebox
+import ./rules/errand { Plan }
+import ./rules/person { Person }
 import ./rules/puzzles
+import ./rules/schedule { Entry, Schedule }
 
 pub var puzzle_index = 0
-pub live puzzle = puzzles.all[@puzzle_index]
+pub var schedule = Schedule(puzzles.all[0])
 
-pub fn open(index: Int) { @puzzle_index = index }
+// The person whose walk the map changes.
+pub var selected = Person.bruno
+
+pub live puzzle = puzzles.all[@puzzle_index]
+pub live selected_entry: Entry = @schedule.entry(@selected) else panic("a stranger is selected")
+
+pub fn open(index: Int) {
+  jukebox.stop()
+  @puzzle_index = index
+  @schedule = Schedule(puzzles.all[index])
+  @selected = :bruno
+}
+
+pub fn select(person: Person) { @selected = person }
+
+pub fn set_departure(person: Person, departure: Int) {
+  select(person)
+  plan = Plan { ..@selected_entry.plan, departure }
+  @schedule.set_plan(person, plan)
+}

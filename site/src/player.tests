@@ -1,4 +1,6 @@
 // What the page tests share: a speaker to listen in on, and the steps of playing the game.
+import test_tabs { BrowserTab, css, open_tab }
+import ./rules/person { Person }
 import ./sound/score { Tone }
 import ./sound/speaker { Speaker }
 
@@ -11,3 +13,14 @@ pub Silent is Speaker {
 
 // The frequencies of some tones, to the nearest hertz.
 pub fn hertz(tones: [Tone]) -> Text { tones.map(tone => tone.hertz.to_fixed(0)).join(" ") }
+
+pub fn open_morning(number: Int) -> BrowserTab {
+  tab = open_tab("/")
+  tab.set_frame_rate(10)
+  tab.click(css("[role=tab]:nth-of-type({number})"))
+  tab
+}
+
+pub fn choose(tab: BrowserTab, person: Person) {
+  tab.click(css(".timetable .person-{person.name} button"))
+}

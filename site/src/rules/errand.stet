@@ -17,6 +17,10 @@ pub type Refusal = no_way | too_long(minutes: Int)
 // Returns none while the person is indoors.
 pub fn Outing.spot_at(self, minute: Int) -> Spot? { @path.get(minute - @departure) }
 
+pub fn Outing.minutes_at(self, spot: Spot) -> List<Int> {
+  List.filled_by(@path.size, i => @departure + i).filter(minute => @spot_at(minute) == spot)
+}
+
 pub fn Outing.duration(self) -> Int { @path.size - 1 }
 
 pub fn Outing.arrival(self) -> Int { @departure + @duration() }

@@ -1,4 +1,5 @@
 // Where things are in the picture of the town.
+import ../rules/person { Person }
 import ../rules/town { Spot, columns, rows }
 
 pub const tile = 60
@@ -28,4 +29,21 @@ pub fn network(spots: [Spot]) -> Text {
   }
 
   lines
+}
+
+// Each person keeps to a lane of the street, so that walks which share it can all be seen.
+table lane(person: Person) -> F64 {
+  :bruno          => -8.0
+  :pip            => 8.0
+  :flora          => 4.0
+  :otto           => -4.0
+  :wanda          => 0.0
+  :sam            => 12.0
+  :lena or :zara  => -12.0
+  :coco or :viola => 0.0
+}
+
+pub fn in_lane(person: Person, spot: Spot) -> Point {
+  middle = center(spot)
+  Point { x: middle.x + lane(person), y: middle.y + lane(person) }
 }

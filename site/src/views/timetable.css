@@ -1,0 +1,72 @@
+header { display: flex; align-items: center; gap: 0 0.6rem; }
+header p { flex: 1; font-size: 0.85rem; }
+ul { margin: 0.3rem -0.5rem 0; padding: 0; list-style: none; }
+
+li {
+  display: grid;
+  grid-template-columns: 12.6rem minmax(0, 1fr) 2.7rem;
+  align-items: center;
+  gap: 0.4rem;
+  margin: 0;
+  padding: 0.15rem 0.5rem;
+  border-radius: 10px;
+  font-size: 0.9rem;
+  line-height: 1.2;
+}
+
+.chosen {
+  background: color-mix(in srgb, var(--coat) 10%, var(--paper));
+  box-shadow: inset 0 0 0 1.5px var(--coat);
+}
+
+.who { display: flex; align-items: center; justify-content: start; gap: 0.5rem; background: none; text-align: start; line-height: inherit; }
+small { display: block; color: inherit; font-size: 0.82rem; }
+.stays { grid-column: span 2; font-size: 0.82rem; }
+.times { font-variant-numeric: tabular-nums; text-align: end; white-space: nowrap; }
+.times small { color: var(--muted-foreground); font-size: 0.75rem; }
+
+.track {
+  container-type: inline-size;
+  border-radius: 6px;
+  background: linear-gradient(to left, var(--rule) 1px, var(--inset) 1px) 0 0 / calc(100% / var(--minutes));
+}
+
+input {
+  --bar-width: calc(100cqw * var(--outdoors) / var(--minutes));
+  --bar: repeating-linear-gradient(to right, #fffc 0 2px, #0000 2px 5px) center / 12px 9px no-repeat var(--coat);
+  display: block;
+  width: 100%;
+  height: 1.7rem;
+  min-height: 0;
+  margin: 0;
+  padding: 0;
+  appearance: none;
+  background: none;
+  cursor: ew-resize;
+}
+
+input::-webkit-slider-runnable-track { height: auto; background: none; }
+input::-moz-range-track { background: none; }
+
+input::-webkit-slider-thumb {
+  width: var(--bar-width);
+  height: 1.3rem;
+  margin: 0;
+  appearance: none;
+  border: 0;
+  border-radius: 6px;
+  background: var(--bar);
+}
+
+input::-moz-range-thumb {
+  width: var(--bar-width);
+  height: 1.3rem;
+  border: 0;
+  border-radius: 6px;
+  background: var(--bar);
+}
+
+@media (width < 32rem) {
+  li { grid-template-columns: 10rem minmax(0, 1fr) 2.5rem; --portrait-size: 2rem; }
+  .job { display: none; }
+}

@@ -1,0 +1,73 @@
+// A row for each person, with their habit and a bar for their walk that slides along the morning.
+import ../game
+import ../rules/person { Person }
+import ../rules/puzzle { clock_time }
+import ../rules/schedule { Entry }
+import ./figures { Portrait }
+
+pub view Timetable() {
+  <section class="panel timetable" style.--minutes={game.puzzle.deadline + 1}>
+    <header>
+      <h2>"Errands"</h2>
+      <p class="muted">"All done by {clock_time(game.puzzle.deadline)}"</p>
+    </header>
+    <ul key={game.puzzle.id}>
+      for entry in game.schedule.entries key entry.resident.person {
+        if entry.resident.person != :viola { <Row entry={entry}/> }
+      }
+    </ul>
+  </section>
+}
+
+view Row(entry: Entry) {
+  live person = entry.resident.person
+
+  <li class="person-{@person.name}" class.chosen={@person == game.selected}>
+    if entry.resident.destination is none {
+      <div class="who"><Name person={@person}/></div>
+      <p class="muted stays">"Stays on her perch"</p>
+    } else {
+      <button
+        class="plain who"
+        aria-pressed={@person == game.selected}
+        on.click={game.select(@person)}
+      >
+        <Name person={@person}/>
+      </button>
+      <Departure entry={entry}/>
+    }
+  </li>
+}
+
+view Name(person: Person) {
+  <Portrait person={person}/>
+  <span>
+    <strong>{person.title}</strong> <span class="muted job">" {person.job}"</span>
+    <small>
+      if person == :bruno { "Starts the tune" } else { {person.habit.summary} }
+    </small>
+  </span>
+}
+
+// The slider's thumb is as long as the walk, so it can't be pushed past the end of the morning.
+view Departure(entry: Entry) {
+  live person = entry.resident.person
+  live outing = entry.outing
+
+  <div class="track" style.--outdoors={@outing.path.size}>
+    <input
+      type="range"
+      aria-label="{@person.title} leaves at"
+      aria-valuetext={clock_time(@outing.departure)}
+      min="0"
+      max={game.puzzle.deadline - @outing.duration()}
+      value={@outing.departure}
+      on.pointerdown={game.select(@person)}
+      on.input={game.set_departure(@person, value)}
+    />
+  </div>
+  <span class="times">
+    <strong>{clock_time(@outing.departure)}</strong>
+    <small>"to {clock_time(@outing.arrival())}"</small>
+  </span>
+}

@@ -1,0 +1,38 @@
+import test_tabs { css }
+import ../player { choose, open_morning }
+
+with test_tabs
+
+test "everyone is listed with their habit and their times" {
+  tab = open_morning(5)
+  expect tab.texts(css(".timetable li")) == [
+    "Bruno the baker Starts the tune 7:00 to 7:05",
+    "Flora the florist Swaps rises and falls 7:00 to 7:06",
+    "Wanda the librarian Whistles it backwards 7:00 to 7:05",
+    "Sam the fisherman Repeats the first note 7:00 to 7:09",
+    "Coco the parrot Goes one step higher Stays on her perch",
+  ]
+  expect tab.is_visible("All done by 7:13")
+}
+
+test "a later departure moves that person's times, in the list and on the map" {
+  tab = open_morning(1)
+  tab.type("Pip leaves at", "3")
+  expect tab.texts(css(".times")) == ["7:00 to 7:06", "7:03 to 7:13"]
+  expect tab.texts(css(".minute")).join(" ") == "3 4 5 6 7 8 9 10 11 12 13"
+  expect tab.attribute("Pip leaves at", "max") == "5"
+}
+
+test "the chosen person's walk is drawn from their door to their errand" {
+  tab = open_morning(2)
+  choose(tab, :flora)
+  expect tab.attribute(css(".chosen .walk"), "points")
+    == "394.0 94.0, 454.0 94.0, 514.0 94.0, 574.0 94.0, 634.0 94.0"
+}
+
+test "choosing someone, and then a morning that they aren't in, goes back to Bruno" {
+  tab = open_morning(2)
+  choose(tab, :flora)
+  tab.click("Morning 1")
+  expect tab.texts(css(".chosen .who strong")) == ["Bruno"]
+}

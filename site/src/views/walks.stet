@@ -1,0 +1,36 @@
+// Everyone's walks, drawn on the streets.
+import ../game
+import ../rules/schedule { Entry }
+import ./geometry { in_lane }
+
+pub view Walks() {
+  for entry in game.schedule.entries key entry.resident.person {
+    if entry.resident.destination is not none and entry.resident.person != game.selected {
+      <Walk entry={entry}/>
+    }
+  }
+  <g class="chosen person-{game.selected.name}">
+    <Walk entry={game.selected_entry}/>
+    <Minutes entry={game.selected_entry}/>
+  </g>
+}
+
+view Walk(entry: Entry) {
+  live person = entry.resident.person
+  live points = entry.outing.path.map(spot => in_lane(@person, spot).coordinates())
+
+  <polyline class="walk person-{@person.name}" points={@points.join(", ")}/>
+}
+
+// Marks each tile of a walk with the minutes when the walker is on it.
+view Minutes(entry: Entry) {
+  for i, spot in entry.outing.path key i {
+    if entry.outing.path.find(spot) != i { continue }
+    label = entry.outing.minutes_at(spot).map(minute => "{minute}").join(",")
+    width = 10 + 6 * label.size
+    <g class="minute" transform={in_lane(entry.resident.person, spot).translation()}>
+      <rect x={-width / 2} y="-8" width={width} height="16" rx="8"/>
+      <text y="4">{label}</text>
+    </g>
+  }
+}
