@@ -2,6 +2,7 @@
 import widgets/tabs
 import ./sound/speaker { Speaker }
 import ./sound/synth { Synth }
+import ./views/clock_bar { ClockBar }
 import ./views/masthead { Masthead }
 import ./views/request { Request }
 import ./views/timetable { Timetable }
@@ -16,6 +17,7 @@ view Page() {
       <Request/>
       <section class="panel stage" aria-label="The morning">
         <TownMap/>
+        <ClockBar/>
       </section>
       <Timetable/>
     </tabs.Panel>

@@ -1,6 +1,7 @@
 // The puzzle that's open, and the player's plans for it.
-import ./jukebox
+import ./morning
 import ./rules/errand { Plan }
+import ./rules/family { Family }
 import ./rules/person { Person }
 import ./rules/puzzles
 import ./rules/schedule { Entry, Schedule }
@@ -12,10 +13,11 @@ pub var schedule = Schedule(puzzles.all[0])
 pub var selected = Person.bruno
 
 pub live puzzle = puzzles.all[@puzzle_index]
+pub live family = Family.of(@schedule)
 pub live selected_entry: Entry = @schedule.entry(@selected) else panic("a stranger is selected")
 
 pub fn open(index: Int) {
-  jukebox.stop()
+  morning.wind_to(0)
   @puzzle_index = index
   @schedule = Schedule(puzzles.all[index])
   @selected = :bruno
@@ -27,4 +29,5 @@ pub fn set_departure(person: Person, departure: Int) {
   select(person)
   plan = Plan { ..@selected_entry.plan, departure }
   @schedule.set_plan(person, plan)
+  morning.wind_to(morning.minute)
 }

@@ -1,5 +1,5 @@
 // What the page tests share: a speaker to listen in on, and the steps of playing the game.
-import test_tabs { BrowserTab, css, open_tab }
+import test_tabs { BrowserTab, becomes_true, css, open_tab }
 import ./rules/person { Person }
 import ./sound/score { Tone }
 import ./sound/speaker { Speaker }
@@ -23,4 +23,9 @@ pub fn open_morning(number: Int) -> BrowserTab {
 
 pub fn choose(tab: BrowserTab, person: Person) {
   tab.click(css(".timetable .person-{person.name} button"))
+}
+
+pub fn play_through(tab: BrowserTab) {
+  tab.click("Play the morning")
+  expect becomes_true(1m, () => tab.is_visible("Play the morning"))
 }

@@ -2,12 +2,14 @@
 import ./earshot { Actor, Version }
 import ./person { Person }
 import ./schedule { Schedule }
+import ./town { Spot }
 import ./tune { Tune, is_match }
 
 // The people whom a tune has passed through, starting with Bruno.
 pub type Lineage = List<Person>
 
-pub data Member { key person: Person, tune: Tune, minute: Int, lineage: Lineage }
+// `minute` and `spot` say when and where the tune was learned, or for Bruno, first whistled.
+pub data Member { key person: Person, tune: Tune, minute: Int, spot: Spot, lineage: Lineage }
 
 // It has a member for each person who gets a tune, in the order of the schedule.
 pub data Family { members: List<Member> }
@@ -24,7 +26,9 @@ pub fn Family.of(schedule: Schedule) -> Family {
   for i, person in people {
     version = versions[i] else continue
     lineage = lineage_of(i, people, versions)
-    members.push(Member { person, tune: version.tune, minute: version.minute, lineage })
+    minute = if version.teacher is none { actors[i].outing.departure } else { version.minute }
+    spot = actors[i].outing.spot_at(minute) else panic("nobody learns indoors")
+    members.push(Member { person, tune: version.tune, minute, spot, lineage })
   }
 
   Family { members }

@@ -18,8 +18,20 @@ test "each member has their tune, their minute and their lineage" {
   family = Family.of(scheduled(0, [move(:pip, 3, [])]))
   shorter = parse("E3 D1 C2 D2 E2")
   expect family.members[1..] == [
-    Member { person: :pip, tune: shorter, minute: 3, lineage: [:bruno, :pip] },
-    Member { person: :viola, tune: shorter, minute: 10, lineage: [:bruno, :pip, :viola] },
+    Member {
+      person: :pip,
+      tune: shorter,
+      minute: 3,
+      spot: Spot { x: 3, y: 3 },
+      lineage: [:bruno, :pip],
+    },
+    Member {
+      person: :viola,
+      tune: shorter,
+      minute: 10,
+      spot: Spot { x: 9, y: 0 },
+      lineage: [:bruno, :pip, :viola],
+    },
   ]
   expect family.members[0].teacher() is none
   expect family.members[2].teacher() == :pip
@@ -38,7 +50,8 @@ fn retell(schedule: Schedule) -> Map<Person, Member> {
   known[:bruno] = Member {
     person: :bruno,
     tune: schedule.puzzle.first_tune,
-    minute: -1,
+    minute: schedule.entries[0].plan.departure,
+    spot: schedule.entries[0].resident.home.doorstep(),
     lineage: [:bruno],
   }
 
@@ -55,7 +68,13 @@ fn retell(schedule: Schedule) -> Map<Person, Member> {
 
       source = known.get(teacher) else panic("a whistler knows a tune")
       tune = person.habit.apply(source.tune)
-      known[person] = Member { person, tune, minute, lineage: source.lineage + [person] }
+      known[person] = Member {
+        person,
+        tune,
+        minute,
+        spot: here,
+        lineage: source.lineage + [person],
+      }
     }
   }
 

@@ -32,7 +32,7 @@ pub fn network(spots: [Spot]) -> Text {
 }
 
 // Each person keeps to a lane of the street, so that walks which share it can all be seen.
-table lane(person: Person) -> F64 {
+pub table lane(person: Person) -> F64 {
   :bruno          => -8.0
   :pip            => 8.0
   :flora          => 4.0

@@ -2,6 +2,7 @@
 import icons { Icon }
 import ../game
 import ../jukebox { Source }
+import ../morning
 import ../rules/person { Person }
 import ../rules/tune { Tune }
 import ./tune_picture { TunePicture }
@@ -26,7 +27,7 @@ pub view Request() {
 view End(label: Str, source: Source, person: Person, notes: Tune) {
   <button
     class="plain tune-card person-{person.name}"
-    on.click={jukebox.play(source, person, notes)}
+    on.click={morning.listen_to(source, person, notes)}
   >
     <span class="card-title"><strong>{label}</strong><Icon name={icons.circle_play}/></span>
     <TunePicture notes={notes} sounding={jukebox.sounding_note(source)}/>

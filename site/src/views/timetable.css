@@ -42,8 +42,11 @@ input {
   padding: 0;
   appearance: none;
   background: none;
+  border-radius: 6px;
   cursor: ew-resize;
 }
+
+input:focus-visible { outline: 2px solid var(--ring); outline-offset: 1px; }
 
 input::-webkit-slider-runnable-track { height: auto; background: none; }
 input::-moz-range-track { background: none; }
@@ -56,6 +59,7 @@ input::-webkit-slider-thumb {
   border: 0;
   border-radius: 6px;
   background: var(--bar);
+  box-shadow: none;
 }
 
 input::-moz-range-thumb {
@@ -64,6 +68,7 @@ input::-moz-range-thumb {
   border: 0;
   border-radius: 6px;
   background: var(--bar);
+  box-shadow: none;
 }
 
 @media (width < 32rem) {

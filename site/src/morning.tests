@@ -1,0 +1,73 @@
+import test_tabs { BrowserTab, becomes_true, css, role, wait }
+import ./player { Silent, hertz, open_morning, play_through }
+import ./sound/speaker { Speaker }
+
+with test_tabs, Speaker = Silent {}
+
+fn clock(tab: BrowserTab) -> Text { tab.texts(role(:timer))[0] }
+
+test "winding the clock shows where everyone is, and who's whistling" {
+  tab = open_morning(1)
+  tab.type("Pip leaves at", "3")
+  tab.type("Clock", "2")
+  expect tab.attribute(css(".outdoors.person-bruno"), "transform") == "translate(90.0 210.0)"
+  expect tab.count(css(".indoors.person-pip")) == 1
+  tab.type("Clock", "3")
+  expect tab.count(css(".ripple")) == 1
+  tab.type("Clock", "4")
+  expect tab.attribute(css(".outdoors.person-pip"), "transform") == "translate(270.0 210.0)"
+  expect tab.count(css(".ripple")) == 2
+  tab.type("Clock", "7")
+  expect tab.count(css(".indoors.person-bruno")) == 1 and tab.count(css(".ripple")) == 1
+  expect clock(tab) == "7:07" and Speaker.play.calls.is_empty()
+}
+
+test "playing starts from seven, and sounds each version in turn from its side of town" {
+  tab = open_morning(1)
+  tab.type("Pip leaves at", "3")
+  tab.type("Clock", "9")
+  play_through(tab)
+  expect Speaker.play.calls[..2].map(call => hertz(call.args.tones))
+    == ["659 587 523 587 659 784", "659 587 523 587 659"]
+  expect Speaker.play.calls[0].args.pan < Speaker.play.calls[1].args.pan < 0.0
+  expect clock(tab) == "7:15"
+}
+
+test "the clock waits while a new version is whistled in a bubble" {
+  tab = open_morning(1)
+  tab.type("Pip leaves at", "3")
+  tab.click("Play the morning")
+  expect becomes_true(10s, () => tab.count(css(".bubble.person-pip")) == 1)
+  wait(1s)
+  expect clock(tab) == "7:03" and tab.texts(css(".bubble .note")).join("") == "EDCDE"
+}
+
+test "pausing holds the clock, and resuming goes on from there" {
+  tab = open_morning(1)
+  tab.click("Play the morning")
+  expect becomes_true(10s, () => clock(tab) == "7:02")
+  tab.click(each("Pause", css(".request button.person-viola")))
+  wait(5s)
+  expect clock(tab) == "7:02"
+  tab.click("Resume")
+  expect becomes_true(1s, () => clock(tab) == "7:03")
+}
+
+test "changing a plan or the puzzle stops the morning, and its sound" {
+  tab = open_morning(1)
+  tab.click("Play the morning")
+  wait(500ms)
+  hushes = Speaker.hush.calls.size
+  if each(true, false) { tab.type("Pip leaves at", "3") } else { tab.click("Morning 6") }
+  expect Speaker.hush.calls.size > hushes and tab.count(css(".sounding")) == 0
+  wait(20s)
+  expect tab.is_visible("Play the morning") and clock(tab) == "7:00"
+  expect Speaker.play.calls.size == 1
+}
+
+test "opening a shorter morning winds the clock back" {
+  tab = open_morning(9)
+  tab.type("Clock", "16")
+  tab.click("Morning 6")
+  expect clock(tab) == "7:00"
+}
