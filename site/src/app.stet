@@ -1,5 +1,6 @@
 // A puzzle about steering a whistled tune through a town of people who mishear it.
 import widgets/tabs
+import widgets/toasts
 import ./sound/speaker { Speaker }
 import ./sound/synth { Synth }
 import ./views/clock_bar { ClockBar }
@@ -21,5 +22,6 @@ view Page() {
       </section>
       <Timetable/>
     </tabs.Panel>
+    <toasts.ToastList/>
   </main>
 }

@@ -5,21 +5,27 @@ import ./rules/family { Family }
 import ./rules/person { Person }
 import ./rules/puzzles
 import ./rules/schedule { Entry, Schedule }
+import ./steering
 
 pub var puzzle_index = 0
-pub var schedule = Schedule(puzzles.all[0])
+var settled = Schedule(puzzles.all[0])
+
+// What the plans will be if the drag that's under way is finished.
+var draft: Schedule? = none
 
 // The person whose walk the map changes.
 pub var selected = Person.bruno
 
 pub live puzzle = puzzles.all[@puzzle_index]
+pub live schedule = @draft else @settled
 pub live family = Family.of(@schedule)
 pub live selected_entry: Entry = @schedule.entry(@selected) else panic("a stranger is selected")
 
 pub fn open(index: Int) {
+  steering.cancel()
   morning.wind_to(0)
   @puzzle_index = index
-  @schedule = Schedule(puzzles.all[index])
+  @settled = Schedule(puzzles.all[index])
   @selected = :bruno
 }
 
@@ -27,7 +33,21 @@ pub fn select(person: Person) { @selected = person }
 
 pub fn set_departure(person: Person, departure: Int) {
   select(person)
-  plan = Plan { ..@selected_entry.plan, departure }
-  @schedule.set_plan(person, plan)
+  try_out(person, Plan { ..@selected_entry.plan, departure })
+  settle()
+}
+
+// Shows a plan without keeping it yet. Fails with the Refusal if it can't be walked.
+pub fn try_out(person: Person, plan: Plan) {
+  var changed = @settled
+  changed.set_plan(person, plan)
+  @draft = changed
   morning.wind_to(morning.minute)
 }
+
+pub fn settle() {
+  @settled = @schedule
+  @draft = none
+}
+
+pub fn drop_draft() { @draft = none }

@@ -29,3 +29,18 @@ pub fn play_through(tab: BrowserTab) {
   tab.click("Play the morning")
   expect becomes_true(1m, () => tab.is_visible("Play the morning"))
 }
+
+// This points near a tile's corner, clear of anyone who's standing on it.
+pub fn point(tab: BrowserTab, x: Int, y: Int) {
+  tab.point_at(css("#town"), F64(x * 60 + 4), F64(y * 60 + 54))
+}
+
+pub fn click_tile(tab: BrowserTab, x: Int, y: Int) {
+  point(tab, x, y)
+  tab.pointer_down()
+  tab.pointer_up()
+}
+
+pub fn times(tab: BrowserTab, person: Person) -> Text {
+  tab.texts(css(".timetable .person-{person.name} .times"))[0]
+}

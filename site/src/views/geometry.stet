@@ -47,3 +47,11 @@ pub fn in_lane(person: Person, spot: Spot) -> Point {
   middle = center(spot)
   Point { x: middle.x + lane(person), y: middle.y + lane(person) }
 }
+
+// The tile at a point that's given as fractions of the picture, or the nearest if it's outside.
+pub fn spot_at(across: F64, down: F64) -> Spot {
+  Spot {
+    x: (across * F64(columns)).floor().to_int_clamped(0, columns - 1),
+    y: (down * F64(rows)).floor().to_int_clamped(0, rows - 1),
+  }
+}

@@ -1,14 +1,88 @@
-// The map of the town.
+// The map of the town, and the line under it that says what the cursor is on.
 import ../game
+import ../morning
+import ../rules/puzzle { clock_time }
+import ../rules/town { Spot }
+import ../steering
 import ./geometry
 import ./scenery { Scenery }
 import ./townsfolk { Townsfolk }
-import ./walks { Walks }
+import ./walks { Stops, Walks }
 
 pub view TownMap() {
-  <svg id="town" viewBox="0 0 {geometry.width} {geometry.height}" role="img" aria-label="The town">
+  <svg
+    id="town"
+    viewBox="0 0 {geometry.width} {geometry.height}"
+    role="application"
+    aria-label="The town"
+    aria-description="The arrow keys move a cursor, and Enter adds or removes a stop."
+    tabindex="0"
+    on.pointerdown={if event.button == 0 { steering.press(event.id, spot_under(event)) }}
+    on.pointermove={steering.move(event.id, spot_under(event))}
+    on.pointerup={steering.release(event.id)}
+    on.pointercancel={steering.cancel()}
+    on.pointerleave={steering.leave()}
+    on.blur={steering.cancel()}
+    on.keydown={press_key(event)}
+  >
     <Scenery setting={game.puzzle.setting}/>
-    <Walks/>
+    if steering.cursor is some(spot) {
+      <rect
+        class="cursor person-{game.selected.name}"
+        transform={geometry.center(spot).translation()}
+        x="-26"
+        y="-26"
+        width="52"
+        height="52"
+        rx="14"
+      />
+    }
+    <g class="plans" class.faint={morning.phase == :playing}><Walks/></g>
     <Townsfolk/>
+    if morning.phase != :playing { <Stops/> }
   </svg>
+  <Caption/>
+}
+
+fn spot_under(event: PointerEvent) -> Spot {
+  geometry.spot_at(event.x / event.width, event.y / event.height)
+}
+
+fn press_key(event: KeyEvent) {
+  match event.key {
+    "ArrowLeft" => steering.nudge_cursor(-1, 0)
+    "ArrowRight" => steering.nudge_cursor(1, 0)
+    "ArrowUp" => steering.nudge_cursor(0, -1)
+    "ArrowDown" => steering.nudge_cursor(0, 1)
+    "Enter" | " " => steering.click_cursor()
+    "Escape" => steering.cancel()
+    else => return
+  }
+
+  event.prevent_default()
+}
+
+fn passersby(spot: Spot) -> List<Text> {
+  game.schedule.entries.filter_map(entry => {
+    times = entry.outing.minutes_at(spot).map(clock_time)
+    if times.is_empty() or entry.resident.destination is none { return none }
+    "{entry.resident.person.title} at {times.join(" and ")}"
+  })
+}
+
+view Caption() {
+  live passing = steering.cursor.map(passersby) else []
+
+  <p class="caption muted" aria-live="polite">
+    if @passing.is_empty() {
+      "Click a street to send " <strong>{game.selected.title}</strong> " by it. "
+      if game.selected_entry.plan.stops.is_empty() {
+        "The numbers are minutes past seven."
+      } else {
+        "Drag a flag to move it, or click it to remove it."
+      }
+    } else {
+      "Passing here: {@passing.join(", ")}."
+    }
+  </p>
 }

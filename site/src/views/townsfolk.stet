@@ -46,12 +46,23 @@ view Earshot(entry: Entry) {
   }
 }
 
+// A press on another walker chooses them, and so mustn't also put a stop under their feet.
+fn pick(entry: Entry, event: PointerEvent) {
+  if entry.resident.destination is none or entry.resident.person == game.selected { return }
+  event.stop_propagation()
+  game.select(entry.resident.person)
+}
+
 view Townsperson(entry: Entry) {
   person = entry.resident.person
 
   if position(entry, morning.time) is some(at) {
     is_performing = jukebox.sounding_note(:learned_by(person)) is not none
-    <g class="outdoors person-{person.name}" transform={at.translation()}>
+    <g
+      class="outdoors person-{person.name}"
+      transform={at.translation()}
+      on.pointerdown={pick(entry, event)}
+    >
       <g transform="translate({geometry.lane(person)} {if person == :viola { 9 } else { -6 }}) scale(1.15)">
         <Figure
           person={person}

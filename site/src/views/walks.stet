@@ -1,7 +1,7 @@
 // Everyone's walks, drawn on the streets.
 import ../game
 import ../rules/schedule { Entry }
-import ./geometry { in_lane }
+import ./geometry { center, in_lane }
 
 pub view Walks() {
   for entry in game.schedule.entries key entry.resident.person {
@@ -31,6 +31,18 @@ view Minutes(entry: Entry) {
     <g class="minute" transform={in_lane(entry.resident.person, spot).translation()}>
       <rect x={-width / 2} y="-8" width={width} height="16" rx="8"/>
       <text y="4">{label}</text>
+    </g>
+  }
+}
+
+// A numbered flag for each of the selected person's stops. It stays inside its tile, since a press
+// goes to the tile and not to the flag.
+pub view Stops() {
+  for i, stop in game.selected_entry.plan.stops key i {
+    <g class="stop person-{game.selected.name}" transform={center(stop).translation()}>
+      <rect x="-25" y="-25" width="50" height="50" rx="14"/>
+      <path d="M 8 -4 v -24 h 20 l -4 7.5 l 4 7.5 h -20"/>
+      <text x="16" y="-16.5">"{i + 1}"</text>
     </g>
   }
 }

@@ -1,0 +1,111 @@
+// In the first morning, Bruno walks from (1, 1) to (5, 3), which takes six of the 15 minutes.
+import test_tabs { BrowserTab, css }
+import ./player { click_tile, open_morning, point, times }
+
+with test_tabs
+
+fn flags(tab: BrowserTab) -> Int { tab.count(css(".stop")) }
+
+fn start_drag(tab: BrowserTab, tiles: [(Int, Int)]) {
+  for i, (x, y) in tiles {
+    point(tab, x, y)
+    if i == 0 { tab.pointer_down() }
+  }
+}
+
+test "a click adds a stop, and a second click removes it" {
+  tab = open_morning(1)
+  click_tile(tab, 7, 3)
+  expect flags(tab) == 1 and times(tab, :bruno) == "7:00 to 7:10"
+  expect tab.texts(css(".minute")).join(" ") == "0 1 2 3 4 5 6 7,9 8 10"
+  click_tile(tab, 7, 3)
+  expect flags(tab) == 0 and times(tab, :bruno) == "7:00 to 7:06"
+}
+
+test "the caption says who passes a tile, and when" {
+  tab = open_morning(1)
+  click_tile(tab, 7, 3)
+  point(tab, 6, 3)
+  expect tab.is_visible("Passing here: Bruno at 7:07 and 7:09, Pip at 7:03.")
+}
+
+test "a stop that's too far, or across the river, is refused with the reason" {
+  tab = open_morning(1)
+  click_tile(tab, 11, 1)
+  expect tab.is_visible("That would take Bruno 22 minutes, and there are only 15.")
+  expect flags(tab) == 0
+  tab.click("Morning 5")
+  click_tile(tab, 6, 4)
+  expect tab.is_visible("No street leads there from Bruno’s door.") and flags(tab) == 0
+}
+
+test "a dragged stop stays at the last tile that would do" {
+  tab = open_morning(1)
+  click_tile(tab, 7, 3)
+  start_drag(tab, [(7, 3), (8, 3), (9, 3), (11, 1)])
+  tab.pointer_up()
+  expect tab.attribute(css(".stop"), "transform") == "translate(510.0 210.0)"
+  expect times(tab, :bruno) == "7:00 to 7:12"
+}
+
+test "a long walk leaves earlier, and dragging it back restores the departure" {
+  tab = open_morning(1)
+  tab.type("Bruno leaves at", "7")
+  start_drag(tab, [(6, 3), (8, 3)])
+  expect times(tab, :bruno) == "7:03 to 7:15"
+  point(tab, 4, 3)
+  tab.pointer_up()
+  expect times(tab, :bruno) == "7:07 to 7:13"
+}
+
+test "a stop that's dropped on another merges with it" {
+  tab = open_morning(1)
+  click_tile(tab, 6, 1)
+  click_tile(tab, 7, 3)
+  start_drag(tab, [(7, 3), (6, 1)])
+  tab.pointer_up()
+  expect flags(tab) == 1 and times(tab, :bruno) == "7:00 to 7:08"
+}
+
+test "Escape abandons a drag" {
+  tab = open_morning(1)
+  start_drag(tab, [(6, 3), (8, 3)])
+  expect flags(tab) == 1
+  tab.press("escape")
+  point(tab, 7, 3)
+  tab.pointer_up()
+  expect flags(tab) == 0 and times(tab, :bruno) == "7:00 to 7:06"
+}
+
+test "an interrupted touch, or a second finger, abandons a drag" {
+  tab = open_morning(1)
+  tab.finger_down(css("#town"), 390.0, 210.0)
+  tab.finger_move(css("#town"), 510.0, 210.0)
+  expect flags(tab) == 1
+  if each(true, false) {
+    tab.cancel_touch()
+  } else {
+    tab.finger_down(css("#town"), 390.0, 330.0, finger: 2)
+  }
+
+  expect flags(tab) == 0
+}
+
+test "clicking someone, their home or their errand chooses them" {
+  tab = open_morning(1)
+  match each(0, 1, 2) {
+    0 => tab.click(css(".outdoors.person-pip"))
+    1 => click_tile(tab, 3, 2)
+    else => click_tile(tab, 11, 0)
+  }
+
+  expect tab.texts(css(".chosen .who strong")) == ["Pip"] and flags(tab) == 0
+}
+
+test "the keys add and remove a stop, and the cursor stays on the map" {
+  tab = open_morning(1)
+  for key in ["left", "left", "right", "right", "enter"] { tab.press_in(css("#town"), key) }
+  expect tab.attribute(css(".stop"), "transform") == "translate(150.0 90.0)"
+  tab.press("enter")
+  expect flags(tab) == 0
+}
