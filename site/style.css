@@ -80,5 +80,5 @@ main { max-width: 86rem; margin-inline: auto; padding: 0 clamp(0.5rem, 2vw, 1.25
 }
 
 button.tune-card:hover { background: color-mix(in srgb, var(--coat) 15%, var(--paper)); }
-.tune-card .tune { width: 100%; height: 3.1rem; }
+.tune-card .tune { width: 100%; height: 3.5rem; }
 .card-title { display: flex; align-items: center; justify-content: space-between; gap: 0.35rem; }

@@ -1,7 +1,8 @@
 // The puzzle that's open, and the player's plans for it.
 import ./morning
+import ./rules/diagnosis { Recipes }
 import ./rules/errand { Plan }
-import ./rules/family { Family }
+import ./rules/family { Family, Lineage, Member }
 import ./rules/person { Person }
 import ./rules/puzzles
 import ./rules/schedule { Entry, Schedule }
@@ -16,9 +17,13 @@ var draft: Schedule? = none
 // The person whose walk the map changes.
 pub var selected = Person.bruno
 
+// The tunes that have been heard in this puzzle, each known by the people whom it came through.
+var heard = Set<Lineage>()
+
 pub live puzzle = puzzles.all[@puzzle_index]
 pub live schedule = @draft else @settled
 pub live family = Family.of(@schedule)
+pub live recipes = Recipes.of(@puzzle)
 pub live selected_entry: Entry = @schedule.entry(@selected) else panic("a stranger is selected")
 
 pub fn open(index: Int) {
@@ -27,6 +32,7 @@ pub fn open(index: Int) {
   @puzzle_index = index
   @settled = Schedule(puzzles.all[index])
   @selected = :bruno
+  @heard = Set<Lineage>()
 }
 
 pub fn select(person: Person) { @selected = person }
@@ -51,3 +57,7 @@ pub fn settle() {
 }
 
 pub fn drop_draft() { @draft = none }
+
+pub fn has_heard(member: Member) -> Bool { member.person == :bruno or @heard.has(member.lineage) }
+
+pub fn hear(member: Member) { @heard.add(member.lineage) }

@@ -40,6 +40,11 @@ pub fn wind_to(new_minute: Int) {
   @time = F64(new_minute)
 }
 
+pub fn skip_to_end() {
+  wind_to(game.puzzle.deadline)
+  for member in game.family.members { game.hear(member) }
+}
+
 // Plays a tune that the player asked for, and holds the morning so that it isn't whistled over.
 pub fn listen_to(source: Source, performer: Person, notes: Tune) {
   pause()
@@ -72,6 +77,7 @@ fn advance_to(goal: F64) {
 
 // The clock stands still while each new version is tried out, so that it's heard by itself.
 fn perform(member: Member) {
+  game.hear(member)
   pan = F64(member.spot.x) / F64(town.columns - 1) - 0.5
   jukebox.play(:learned_by(member.person), member.person, member.tune, pan: pan)
   await until not jukebox.play.running

@@ -44,3 +44,8 @@ pub fn click_tile(tab: BrowserTab, x: Int, y: Int) {
 pub fn times(tab: BrowserTab, person: Person) -> Text {
   tab.texts(css(".timetable .person-{person.name} .times"))[0]
 }
+
+pub fn skip_through(tab: BrowserTab) {
+  tab.click("Play the morning")
+  tab.click("Skip to the end")
+}

@@ -50,3 +50,14 @@ pub fn Member.wins(self, wanted: Tune) -> Bool {
 
   @person == :viola and is_match(@tune, wanted)
 }
+
+pub fn Family.line_to_window(self) -> Lineage { @member(:viola)?.lineage else [] }
+
+// Those who learned from this person. The one whose tune goes on to Viola is first, so that her
+// line runs straight along the top of the tree, and the rest are in the order that they learned.
+pub fn Family.pupils(self, teacher: Person) -> List<Member> {
+  to_window = @line_to_window()
+  @members
+    .filter(member => member.teacher() == teacher)
+    .sorted_by(member => (not to_window.has(member.person), member.minute))
+}

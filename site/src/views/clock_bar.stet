@@ -14,6 +14,15 @@ pub view ClockBar() {
         :paused => "Resume"
       }
     </button>
+    <button
+      class="icon"
+      aria-label="Skip to the end"
+      data-tip="Skip to the end"
+      disabled={morning.phase == :planning}
+      on.click={morning.skip_to_end()}
+    >
+      <Icon name={icons.skip_forward}/>
+    </button>
     <input
       type="range"
       aria-label="Clock"

@@ -26,10 +26,22 @@ small { display: block; color: inherit; font-size: 0.82rem; }
 .times small { color: var(--muted-foreground); font-size: 0.75rem; }
 
 .track {
+  position: relative;
   container-type: inline-size;
   border-radius: 6px;
   background: linear-gradient(to left, var(--rule) 1px, var(--inset) 1px) 0 0 / calc(100% / var(--minutes));
 }
+
+.now, .lesson {
+  position: absolute;
+  top: 50%;
+  left: calc(100% * (var(--at) + 0.5) / var(--minutes));
+  translate: -50% -50%;
+  pointer-events: none;
+}
+
+.now { width: 2px; height: 130%; background: var(--foreground); opacity: 0.35; }
+.lesson { --portrait-size: 1.35rem; display: flex; border-radius: 50%; box-shadow: 0 0 0 1.5px white, 0 1px 4px #0008; }
 
 input {
   --bar-width: calc(100cqw * var(--outdoors) / var(--minutes));

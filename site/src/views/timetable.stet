@@ -1,5 +1,6 @@
 // A row for each person, with their habit and a bar for their walk that slides along the morning.
 import ../game
+import ../morning
 import ../rules/person { Person }
 import ../rules/puzzle { clock_time }
 import ../rules/schedule { Entry }
@@ -65,6 +66,17 @@ view Departure(entry: Entry) {
       on.pointerdown={game.select(@person)}
       on.input={game.set_departure(@person, value)}
     />
+    <span class="now" style.--at={morning.minute}></span>
+    if game.family.member(@person) is some(member) and member.teacher() is some(teacher) {
+      <span
+        class="lesson"
+        style.--at={member.minute}
+        role="img"
+        aria-label="Hears {teacher.title} at {clock_time(member.minute)}"
+      >
+        <Portrait person={teacher}/>
+      </span>
+    }
   </div>
   <span class="times">
     <strong>{clock_time(@outing.departure)}</strong>

@@ -5,6 +5,7 @@ import ../rules/puzzle { clock_time }
 import ../rules/town { Spot }
 import ../steering
 import ./geometry
+import ./handoffs { Handoffs }
 import ./scenery { Scenery }
 import ./townsfolk { Townsfolk }
 import ./walks { Stops, Walks }
@@ -37,7 +38,7 @@ pub view TownMap() {
         rx="14"
       />
     }
-    <g class="plans" class.faint={morning.phase == :playing}><Walks/></g>
+    <g class="plans" class.faint={morning.phase == :playing}><Walks/><Handoffs/></g>
     <Townsfolk/>
     if morning.phase != :playing { <Stops/> }
   </svg>
