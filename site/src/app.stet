@@ -2,11 +2,14 @@
 import widgets/tabs
 import widgets/toasts
 import widgets/tooltips
+import ./morning
 import ./sound/speaker { Speaker }
 import ./sound/synth { Synth }
+import ./views/caption { Caption }
 import ./views/clock_bar { ClockBar }
 import ./views/family_tree { FamilyTree }
 import ./views/masthead { Masthead }
+import ./views/ovation { Ovation }
 import ./views/request { Request }
 import ./views/timetable { Timetable }
 import ./views/town_map { TownMap }
@@ -20,7 +23,9 @@ view Page() {
       <Request/>
       <section class="panel stage" aria-label="The morning">
         <TownMap/>
+        <Caption/>
         <ClockBar/>
+        if morning.is_won { <Ovation/> }
       </section>
       <Timetable/>
       <FamilyTree/>

@@ -15,6 +15,10 @@ pub var phase = Phase.planning
 // Minutes since seven o'clock. It's fractional only so that people can be drawn between tiles.
 pub var time = 0.0
 
+// The last person to have tried out a tune since the clock was wound. Viola has the last word.
+pub var latest: Member? = none
+
+pub live is_won = @latest is some(member) and member.wins(game.puzzle.song.opening)
 pub live minute = @time.floor().to_int_clamped(0, game.puzzle.deadline)
 
 pub fn play_or_pause() {
@@ -24,7 +28,7 @@ pub fn play_or_pause() {
   }
 
   jukebox.stop()
-  if @phase == :planning { @time = 0.0 }
+  if @phase == :planning { wind_to(0) }
   @phase = :playing
 }
 
@@ -38,11 +42,14 @@ pub fn wind_to(new_minute: Int) {
   jukebox.stop()
   @phase = :planning
   @time = F64(new_minute)
+  @latest = none
 }
 
 pub fn skip_to_end() {
   wind_to(game.puzzle.deadline)
   for member in game.family.members { game.hear(member) }
+  @latest = game.family.member(:viola)
+  if @is_won { celebrate() }
 }
 
 // Plays a tune that the player asked for, and holds the morning so that it isn't whistled over.
@@ -62,6 +69,7 @@ task run_clock {
   }
 
   @phase = :planning
+  @latest = game.family.member(:viola)
 }
 
 fn advance_to(goal: F64) {
@@ -78,8 +86,19 @@ fn advance_to(goal: F64) {
 // The clock stands still while each new version is tried out, so that it's heard by itself.
 fn perform(member: Member) {
   game.hear(member)
+
+  // Nobody interrupts Viola's song.
+  if @is_won { return }
+  @latest = member
+  if @is_won {
+    celebrate()
+    return
+  }
+
   pan = F64(member.spot.x) / F64(town.columns - 1) - 0.5
   jukebox.play(:learned_by(member.person), member.person, member.tune, pan: pan)
-  await until not jukebox.play.running
+  await until jukebox.is_silent
   await sleep(250ms)
 }
+
+fn celebrate() { jukebox.recite(game.puzzle.song) }

@@ -1,6 +1,7 @@
 // What the page tests share: a speaker to listen in on, and the steps of playing the game.
 import test_tabs { BrowserTab, becomes_true, css, open_tab }
 import ./rules/person { Person }
+import ./rules/solutions { Move }
 import ./sound/score { Tone }
 import ./sound/speaker { Speaker }
 
@@ -48,4 +49,12 @@ pub fn times(tab: BrowserTab, person: Person) -> Text {
 pub fn skip_through(tab: BrowserTab) {
   tab.click("Play the morning")
   tab.click("Skip to the end")
+}
+
+pub fn arrange(tab: BrowserTab, moves: [Move]) {
+  for it in moves {
+    choose(tab, it.person)
+    for stop in it.plan.stops { click_tile(tab, stop.x, stop.y) }
+    tab.type("{it.person.title} leaves at", "{it.plan.departure}")
+  }
 }

@@ -1,5 +1,6 @@
 // Turns tunes into tones, each with its time and its frequency.
 import ../rules/person { Person }
+import ../rules/puzzle { Song }
 import ../rules/tune { Note }
 
 const beat_ms = 170
@@ -54,4 +55,16 @@ fn line(notes: [Note], voice: Voice, octave: Int, loudness: F64) -> List<Tone> {
 
 pub fn solo(performer: Person, notes: [Note]) -> List<Tone> {
   line(notes, voice_of(performer), 1, 0.25)
+}
+
+// The whole song on Viola's piano. Each chord is a bass note, and a triad that's kept below the
+// tune.
+pub fn recital(song: Song) -> List<Tone> {
+  var tones = solo(:viola, song.opening + song.rest) + line(song.chords, piano, -1, 0.11)
+  for steps_up in [0, 2, 4] {
+    part = song.chords.map(root => Note { ..root, pitch: (root.pitch + steps_up) % 7 })
+    tones.append(line(part, piano, 0, 0.05))
+  }
+
+  tones
 }

@@ -1,11 +1,12 @@
-// The map of the town, and the line under it that says what the cursor is on.
+// The map of the town, which hears the pointer and the keys.
 import ../game
+import ../jukebox
 import ../morning
-import ../rules/puzzle { clock_time }
 import ../rules/town { Spot }
 import ../steering
 import ./geometry
 import ./handoffs { Handoffs }
+import ./ovation { FlyingNotes }
 import ./scenery { Scenery }
 import ./townsfolk { Townsfolk }
 import ./walks { Stops, Walks }
@@ -41,8 +42,8 @@ pub view TownMap() {
     <g class="plans" class.faint={morning.phase == :playing}><Walks/><Handoffs/></g>
     <Townsfolk/>
     if morning.phase != :playing { <Stops/> }
+    if jukebox.is_reciting { <FlyingNotes/> }
   </svg>
-  <Caption/>
 }
 
 fn spot_under(event: PointerEvent) -> Spot {
@@ -61,29 +62,4 @@ fn press_key(event: KeyEvent) {
   }
 
   event.prevent_default()
-}
-
-fn passersby(spot: Spot) -> List<Text> {
-  game.schedule.entries.filter_map(entry => {
-    times = entry.outing.minutes_at(spot).map(clock_time)
-    if times.is_empty() or entry.resident.destination is none { return none }
-    "{entry.resident.person.title} at {times.join(" and ")}"
-  })
-}
-
-view Caption() {
-  live passing = steering.cursor.map(passersby) else []
-
-  <p class="caption muted" aria-live="polite">
-    if @passing.is_empty() {
-      "Click a street to send " <strong>{game.selected.title}</strong> " by it. "
-      if game.selected_entry.plan.stops.is_empty() {
-        "The numbers are minutes past seven."
-      } else {
-        "Drag a flag to move it, or click it to remove it."
-      }
-    } else {
-      "Passing here: {@passing.join(", ")}."
-    }
-  </p>
 }

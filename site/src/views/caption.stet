@@ -1,0 +1,48 @@
+// The line under the map. It tells the story while the morning plays, and otherwise says what's
+// under the cursor or what can be done.
+import ../game
+import ../morning
+import ../rules/diagnosis { faults }
+import ../rules/family { Member }
+import ../rules/puzzle { clock_time }
+import ../rules/town { Spot }
+import ../steering
+
+pub view Caption() {
+  live passing = steering.cursor.map(passersby) else []
+
+  <p class="caption" aria-live="polite">
+    if morning.latest is some(member) and (morning.phase == :playing or @passing.is_empty()) {
+      {narration(member)}
+    } else if not @passing.is_empty() {
+      "Passing here: {@passing.join(", ")}."
+    } else {
+      "Click a street to send " <strong>{game.selected.title}</strong> " by it. "
+      if game.selected_entry.plan.stops.is_empty() {
+        "The numbers are minutes past seven."
+      } else {
+        "Drag a flag to move it, or click it to remove it."
+      }
+    }
+  </p>
+}
+
+fn narration(member: Member) -> Text {
+  teacher = member.teacher() else return "Bruno steps out, whistling."
+  hearing = "{member.person.title} hears {teacher.title}"
+  wanted = game.puzzle.song.opening
+  if member.wins(wanted) { return "{hearing}, and turns to her piano!" }
+  if member.person == :viola {
+    return "{hearing}, and sighs: {faults(member.tune, wanted)}."
+  }
+
+  "{hearing}, and {member.person.habit.summary.lower_ascii()}."
+}
+
+fn passersby(spot: Spot) -> List<Text> {
+  game.schedule.entries.filter_map(entry => {
+    times = entry.outing.minutes_at(spot).map(clock_time)
+    if times.is_empty() or entry.resident.destination is none { return none }
+    "{entry.resident.person.title} at {times.join(" and ")}"
+  })
+}
