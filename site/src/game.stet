@@ -1,5 +1,6 @@
 // The puzzle that's open, and the player's plans for it.
 import ./morning
+import ./progress
 import ./rules/diagnosis { Recipes }
 import ./rules/errand { Plan }
 import ./rules/family { Family, Lineage, Member }
@@ -8,8 +9,8 @@ import ./rules/puzzles
 import ./rules/schedule { Entry, Schedule }
 import ./steering
 
-pub var puzzle_index = 0
-var settled = Schedule(puzzles.all[0])
+pub var puzzle_index = progress.last_opened_index()
+var settled = progress.load(puzzles.all[@puzzle_index])
 
 // What the plans will be if the drag that's under way is finished.
 var draft: Schedule? = none
@@ -27,12 +28,14 @@ pub live recipes = Recipes.of(@puzzle)
 pub live selected_entry: Entry = @schedule.entry(@selected) else panic("a stranger is selected")
 
 pub fn open(index: Int) {
+  if index == @puzzle_index { return }
   steering.cancel()
   morning.wind_to(0)
   @puzzle_index = index
-  @settled = Schedule(puzzles.all[index])
+  @settled = progress.load(@puzzle)
   @selected = :bruno
   @heard = Set<Lineage>()
+  progress.note_opened(@puzzle)
 }
 
 pub fn select(person: Person) { @selected = person }
@@ -54,6 +57,7 @@ pub fn try_out(person: Person, plan: Plan) {
 pub fn settle() {
   @settled = @schedule
   @draft = none
+  progress.save(@settled)
 }
 
 pub fn drop_draft() { @draft = none }

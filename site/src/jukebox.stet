@@ -1,4 +1,5 @@
 // Plays one tune at a time, and knows which of its notes is sounding.
+import ./progress
 import ./rules/person { Person }
 import ./rules/puzzle { Song }
 import ./rules/tune { Tune }
@@ -22,12 +23,12 @@ pub fn sounding_note(source: Source) -> Int? {
 }
 
 pub fn play(source: Source, performer: Person, notes: Tune, pan: F64 = 0.0) {
-  Speaker.play(score.solo(performer, notes), pan)
+  if not progress.is_muted { Speaker.play(score.solo(performer, notes), pan) }
   follow(source, notes)
 }
 
 pub fn recite(song: Song) {
-  Speaker.play(score.recital(song), 0.0)
+  if not progress.is_muted { Speaker.play(score.recital(song), 0.0) }
   follow(:recital, song.opening + song.rest)
 }
 
@@ -35,6 +36,11 @@ pub fn stop() {
   follow.stop()
   Speaker.hush()
   @position = none
+}
+
+pub fn toggle_mute() {
+  progress.set_muted(not progress.is_muted)
+  Speaker.hush()
 }
 
 action follow(source: Source, notes: Tune) {

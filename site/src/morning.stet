@@ -1,6 +1,7 @@
 // The town's clock, which the player can wind by hand or set running.
 import ./game
 import ./jukebox { Source }
+import ./progress
 import ./rules/family { Member }
 import ./rules/person { Person }
 import ./rules/town
@@ -101,4 +102,7 @@ fn perform(member: Member) {
   await sleep(250ms)
 }
 
-fn celebrate() { jukebox.recite(game.puzzle.song) }
+fn celebrate() {
+  progress.note_solved(game.puzzle)
+  jukebox.recite(game.puzzle.song)
+}

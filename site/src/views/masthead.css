@@ -31,6 +31,20 @@ em { color: var(--primary-text); font-weight: 400; }
   color: var(--primary-foreground);
 }
 
+.solved {
+  position: absolute;
+  top: -0.25rem;
+  right: -0.25rem;
+  display: flex;
+  padding: 2px;
+  border-radius: 50%;
+  background: #f2c14b;
+  color: #3a2a10;
+  font-size: 0.65rem;
+}
+
+.tools { display: flex; }
+
 @media (width < 44rem) {
   .mornings { order: 1; justify-content: space-between; width: 100%; gap: 0; }
 }

@@ -1,0 +1,65 @@
+import test_tabs { css, open_blank_tab }
+import ./player { Silent, click_tile, open_morning, play_through, skip_through, times }
+import ./sound/speaker { Speaker }
+
+with test_tabs, Speaker = Silent {}
+
+test "each morning keeps its plans, and a reload returns to the last one" {
+  tab = open_morning(1)
+  tab.type("Pip leaves at", "2")
+  tab.click("Morning 2")
+  click_tile(tab, 5, 2)
+  tab.reload()
+  expect tab.is_visible("The Long Way Round") and times(tab, :bruno) == "7:00 to 7:09"
+  tab.click("Morning 1")
+  expect tab.texts(css(".times")) == ["7:00 to 7:06", "7:02 to 7:12"]
+}
+
+test "only a win marks a morning as solved, and another tab's work doesn't undo that" {
+  tab = open_morning(1)
+  other = open_morning(3)
+  tab.type("Pip leaves at", "3")
+  expect tab.count(css(".solved")) == 0
+  skip_through(tab)
+  other.type("Pip leaves at", "1")
+  skip_through(other)
+  tab.reload()
+  expect tab.count(css(".solved")) == 1
+  expect tab.count(css("[role=tab]:first-of-type .solved")) == 1
+}
+
+test "saved plans that break the rules are mended or left out" {
+  tab = open_blank_tab()
+  bruno = `"bruno": {"departure": 2, "stops": [{"x": 9007199254740991, "y": -4}]}`
+  pip = `"pip": {"departure": 99, "stops": []}`
+  tab.store(
+    :local,
+    "whistled-across-town",
+    `{"last_opened": "gone", "plans": {"lamb": {` + "{bruno}, {pip}" + `}}}`,
+  )
+  tab.visit("/")
+  expect tab.texts(css(".times")) == ["7:00 to 7:06", "7:05 to 7:15"]
+}
+
+test "the game can be played when nothing can be saved" {
+  tab = open_morning(1)
+  tab.set_storage_full(true)
+  tab.click("Mute")
+  tab.type("Pip leaves at", "3")
+  skip_through(tab)
+  expect tab.is_visible("Mary Had a Little Lamb") and Speaker.play.calls.is_empty()
+}
+
+test "muting silences the page until it's undone, and the morning plays on" {
+  tab = open_morning(1)
+  hushes = Speaker.hush.calls.size
+  tab.click("Mute")
+  expect Speaker.hush.calls.size == hushes + 1
+  tab.reload()
+  tab.type("Pip leaves at", "3")
+  play_through(tab)
+  expect tab.is_visible("Mary Had a Little Lamb") and Speaker.play.calls.is_empty()
+  tab.click("Unmute")
+  tab.click(css(".request button.person-bruno"))
+  expect Speaker.play.calls.size == 1
+}
