@@ -2,6 +2,7 @@
 import widgets/tabs
 import widgets/toasts
 import widgets/tooltips
+import ./commands
 import ./morning
 import ./sound/speaker { Speaker }
 import ./sound/synth { Synth }
@@ -17,7 +18,7 @@ import ./views/town_map { TownMap }
 with Speaker = Synth {}
 
 view Page() {
-  <main>
+  <main on.keydown={commands.press(event)}>
     <Masthead/>
     <tabs.Panel id="mornings" class="board">
       <Request/>

@@ -1,4 +1,5 @@
 // The puzzle that's open, and the player's plans for it.
+import extra/undo
 import ./morning
 import ./progress
 import ./rules/diagnosis { Recipes }
@@ -11,6 +12,7 @@ import ./steering
 
 pub var puzzle_index = progress.last_opened_index()
 var settled = progress.load(puzzles.all[@puzzle_index])
+var history = undo.History<Schedule>.new(max_steps: 200)
 
 // What the plans will be if the drag that's under way is finished.
 var draft: Schedule? = none
@@ -25,11 +27,15 @@ pub live puzzle = puzzles.all[@puzzle_index]
 pub live schedule = @draft else @settled
 pub live family = Family.of(@schedule)
 pub live recipes = Recipes.of(@puzzle)
+pub live can_undo = @history.can_undo()
+pub live can_redo = @history.can_redo()
+pub live is_untouched = @settled.entries.all(entry => entry.plan == Plan {})
 pub live selected_entry: Entry = @schedule.entry(@selected) else panic("a stranger is selected")
 
 pub fn open(index: Int) {
   if index == @puzzle_index { return }
-  steering.cancel()
+  abandon_drag()
+  @history.clear()
   morning.wind_to(0)
   @puzzle_index = index
   @settled = progress.load(@puzzle)
@@ -40,10 +46,9 @@ pub fn open(index: Int) {
 
 pub fn select(person: Person) { @selected = person }
 
-pub fn set_departure(person: Person, departure: Int) {
+pub fn try_departure(person: Person, departure: Int) {
   select(person)
   try_out(person, Plan { ..@selected_entry.plan, departure })
-  settle()
 }
 
 // Shows a plan without keeping it yet. Fails with the Refusal if it can't be walked.
@@ -51,16 +56,46 @@ pub fn try_out(person: Person, plan: Plan) {
   var changed = @settled
   changed.set_plan(person, plan)
   @draft = changed
-  morning.wind_to(morning.minute)
+  morning.interrupt()
 }
 
+// Keeps the draft, as one step to undo.
 pub fn settle() {
-  @settled = @schedule
-  @draft = none
+  changed = @draft.take() else return
+  if changed == @settled { return }
+  @history.record(@settled)
+  @settled = changed
   progress.save(@settled)
 }
 
-pub fn drop_draft() { @draft = none }
+pub fn drop_draft() {
+  if @draft.take() is not none { morning.interrupt() }
+}
+
+fn abandon_drag() {
+  steering.cancel()
+  drop_draft()
+}
+
+pub fn start_over() {
+  @history.record(@settled)
+  @settled = Schedule(@puzzle)
+  show_settled()
+}
+
+pub fn undo_change() {
+  if @history.undo(edit @settled) { show_settled() }
+}
+
+pub fn redo_change() {
+  if @history.redo(edit @settled) { show_settled() }
+}
+
+fn show_settled() {
+  abandon_drag()
+  morning.interrupt()
+  progress.save(@settled)
+}
 
 pub fn has_heard(member: Member) -> Bool { member.person == :bruno or @heard.has(member.lineage) }
 

@@ -46,6 +46,9 @@ pub fn wind_to(new_minute: Int) {
   @latest = none
 }
 
+// A morning that was played under other plans can't be resumed.
+pub fn interrupt() { wind_to(@minute) }
+
 pub fn skip_to_end() {
   wind_to(game.puzzle.deadline)
   for member in game.family.members { game.hear(member) }

@@ -47,9 +47,8 @@ pub fn release(pointer_id: Int) {
 }
 
 pub fn cancel() {
-  @drag = none
   @cursor = none
-  game.drop_draft()
+  if @drag.take() is not none { game.drop_draft() }
 }
 
 pub fn leave() { @cursor = none }

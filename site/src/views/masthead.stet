@@ -5,6 +5,7 @@ import ../game
 import ../jukebox
 import ../progress
 import ../rules/puzzles
+import ./tool { Tool }
 
 const puzzle_indexes = List.filled_by(puzzles.all.size, i => i)
 
@@ -22,18 +23,18 @@ pub view Masthead() {
       view label(index) {
         <span class="sr-only">"Morning "</span> "{index + 1}"
         if progress.is_solved(puzzles.all[index]) {
-          <span class="solved"><Icon name={icons.check}/><span class="sr-only">", solved"</span></span>
+          <span class="solved">
+            <Icon name={icons.check}/><span class="sr-only">", solved"</span>
+          </span>
         }
       }
     </tabs.Tabs>
-    <div class="tools"><MuteButton/></div>
+    <div class="tools">
+      <Tool
+        label={if progress.is_muted { "Unmute" } else { "Mute" }}
+        icon={if progress.is_muted { icons.volume_x } else { icons.volume_2 }}
+        on.click={jukebox.toggle_mute()}
+      />
+    </div>
   </header>
-}
-
-view MuteButton() {
-  live label = if progress.is_muted { "Unmute" } else { "Mute" }
-
-  <button class="ghost icon" aria-label={@label} data-tip={@label} on.click={jukebox.toggle_mute()}>
-    <Icon name={if progress.is_muted { icons.volume_x } else { icons.volume_2 }}/>
-  </button>
 }

@@ -1,5 +1,5 @@
-header { display: flex; align-items: center; gap: 0 0.6rem; }
-header p { flex: 1; font-size: 0.85rem; }
+header { display: flex; align-items: center; }
+header p { flex: 1; padding-left: 0.6rem; font-size: 0.85rem; }
 ul { margin: 0.3rem -0.5rem 0; padding: 0; list-style: none; }
 
 li {

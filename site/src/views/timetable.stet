@@ -1,16 +1,36 @@
 // A row for each person, with their habit and a bar for their walk that slides along the morning.
+import icons
 import ../game
 import ../morning
 import ../rules/person { Person }
 import ../rules/puzzle { clock_time }
 import ../rules/schedule { Entry }
 import ./figures { Portrait }
+import ./tool { Tool }
 
 pub view Timetable() {
   <section class="panel timetable" style.--minutes={game.puzzle.deadline + 1}>
     <header>
       <h2>"Errands"</h2>
       <p class="muted">"All done by {clock_time(game.puzzle.deadline)}"</p>
+      <Tool
+        label="Undo"
+        icon={icons.undo_2}
+        disabled={not game.can_undo}
+        on.click={game.undo_change()}
+      />
+      <Tool
+        label="Redo"
+        icon={icons.redo_2}
+        disabled={not game.can_redo}
+        on.click={game.redo_change()}
+      />
+      <Tool
+        label="Start over"
+        icon={icons.eraser}
+        disabled={game.is_untouched}
+        on.click={game.start_over()}
+      />
     </header>
     <ul key={game.puzzle.id}>
       for entry in game.schedule.entries key entry.resident.person {
@@ -64,7 +84,8 @@ view Departure(entry: Entry) {
       max={game.puzzle.deadline - @outing.duration()}
       value={@outing.departure}
       on.pointerdown={game.select(@person)}
-      on.input={game.set_departure(@person, value)}
+      on.input={game.try_departure(@person, value)}
+      on.change={game.settle()}
     />
     <span class="now" style.--at={morning.minute}></span>
     if game.family.member(@person) is some(member) and member.teacher() is some(teacher) {

@@ -1,0 +1,56 @@
+import test_tabs { css }
+import ./player { click_tile, open_morning, point, skip_through, times }
+
+with test_tabs
+
+test "changes are undone and redone one at a time, and the result is saved" {
+  tab = open_morning(1)
+  expect tab.is_disabled("Undo") and tab.is_disabled("Start over")
+  tab.type("Pip leaves at", "3")
+  tab.type("Bruno leaves at", "1")
+  tab.click("Start over")
+  expect tab.texts(css(".times strong")) == ["7:00", "7:00"]
+  tab.click("Undo")
+  expect tab.texts(css(".times strong")) == ["7:01", "7:03"]
+  for key in ["ctrl+z", "ctrl+z", "ctrl+z", "ctrl+shift+z"] { tab.press(key) }
+  tab.reload()
+  expect tab.texts(css(".times strong")) == ["7:00", "7:03"]
+}
+
+test "dragging a bar along the morning is one step to undo" {
+  tab = open_morning(1)
+  minute_width = tab.bounding_box("Bruno leaves at").width / 16.0
+  tab.point_at("Bruno leaves at", 3.5 * minute_width, 10.0)
+  tab.pointer_down()
+  for minutes in [4.5, 5.5, 7.5] {
+    tab.point_at("Bruno leaves at", minutes * minute_width, 10.0)
+  }
+
+  expect times(tab, :bruno) == "7:04 to 7:10"
+  tab.pointer_up()
+  tab.click("Undo")
+  expect times(tab, :bruno) == "7:00 to 7:06" and tab.is_disabled("Undo")
+}
+
+test "undoing in the middle of a drag abandons the drag" {
+  tab = open_morning(1)
+  click_tile(tab, 6, 3)
+  tab.pointer_down()
+  point(tab, 7, 3)
+  tab.press("ctrl+z")
+  point(tab, 8, 3)
+  tab.pointer_up()
+  expect times(tab, :bruno) == "7:00 to 7:06"
+}
+
+test "Undo takes back a win's ovation, and never reaches into another morning" {
+  tab = open_morning(1)
+  tab.type("Pip leaves at", "1")
+  tab.type("Pip leaves at", "3")
+  skip_through(tab)
+  expect tab.count(css(".ovation")) == 1
+  tab.click("Undo")
+  expect tab.count(css(".ovation")) == 0
+  tab.click("Morning 2")
+  expect tab.is_disabled("Undo") and tab.is_disabled("Redo")
+}
