@@ -14,6 +14,12 @@ test "every puzzle can be won, and none is won already" {
   expect is_won(scheduled(index, solutions[index]))
 }
 
+test "every hint names a line that a winning plan follows" {
+  index = each(0..puzzles.all.size)
+  line = Family.of(scheduled(index, solutions[index])).line_to_window()
+  expect line[1..line.size - 1] == puzzles.all[index].hint
+}
+
 test "each member has their tune, their minute and their lineage" {
   family = Family.of(scheduled(0, [move(:pip, 3, [])]))
   shorter = parse("E3 D1 C2 D2 E2")

@@ -20,6 +20,8 @@ pub data Puzzle {
   story: Text,
   first_tune: Tune,
   song: Song,
+  // The people between Bruno and Viola, in one line that can really be arranged.
+  hint: List<Person>,
   deadline: Size,
   setting: Setting,
 }

@@ -15,6 +15,7 @@ pub const all: List<Puzzle> = [
       rest: parse("E2 E4 D2 D2 D4 E2 G2 G4 E3 D1 C2 D2 E2 E2 E2 E2 D2 D2 E2 D2 C8"),
       chords: parse("C8 C8 G8 C8 C8 C8 G8 C8"),
     },
+    hint: [:pip],
     deadline: 15,
     setting: Setting("""
       ^B##^#^##V#p
@@ -38,6 +39,7 @@ pub const all: List<Puzzle> = [
       rest: parse("G4 F2 F2 E2 E2 D2 D2 C8"),
       chords: parse("C8 F4 C4 F4 C4 G4 C8"),
     },
+    hint: [:flora],
     deadline: 14,
     setting: Setting("""
       ^#B#^#F#^#f^
@@ -61,6 +63,7 @@ pub const all: List<Puzzle> = [
       rest: parse("E2 D2 C2 C2 D2 E2 D3 C1 C8"),
       chords: parse("C8 G8 C8 G4 C8"),
     },
+    hint: [:otto, :flora],
     deadline: 13,
     setting: Setting("""
       ^BOf^P#^#oV^
@@ -84,6 +87,7 @@ pub const all: List<Puzzle> = [
       rest: parse("E2 D1 E2 F1 G6 C'1 C'1 C'1 G1 G1 G1 E1 E1 E1 C1 C1 C1 G2 F1 E2 D1 C6"),
       chords: parse("C6 C6 C6 C6 C6 C6 G6 C6"),
     },
+    hint: [:wanda, :pip],
     deadline: 14,
     setting: Setting("""
       #Vp#^~^##BP^
@@ -107,6 +111,7 @@ pub const all: List<Puzzle> = [
       rest: parse("C2 C2 D2 E2 C4 B,4 C2 C2 D2 E2 F2 E2 D2 C2 B,2 G,2 A,2 B,2 C4 C4"),
       chords: parse("C8 C4 G4 C8 C4 G4 C8 F8 G8 C8"),
     },
+    hint: [:wanda, :coco, :sam],
     deadline: 13,
     setting: Setting("""
       ^B#f^wb^#FW^
@@ -130,6 +135,7 @@ pub const all: List<Puzzle> = [
       rest: parse("G4 D2 E2 F4 E2 F2 G4 G3 A1 G2 F2 E2 F2 G4 D4 G4 E2 C6"),
       chords: parse("C8 C8 G8 C8 C8 C8 G8 C8"),
     },
+    hint: [:lena, :flora],
     deadline: 12,
     setting: Setting("""
       ^##^#BOL^F#^
@@ -155,6 +161,7 @@ pub const all: List<Puzzle> = [
       ),
       chords: parse("C8 C8 C8 C8 C8 C8 C2 G2 C4 C2 G2 C4"),
     },
+    hint: [:wanda, :zara, :otto],
     deadline: 14,
     setting: Setting("""
       ^#wZ^##^#BP^
@@ -178,6 +185,7 @@ pub const all: List<Puzzle> = [
       rest: parse("G1 G1 A2 G2 D'2 C'4 G1 G1 G'2 E'2 C'2 B2 A2 F'1 F'1 E'2 C'2 D'2 C'6"),
       chords: parse("G2 C6 G6 G6 C6 C6 F6 C4 G2 C6"),
     },
+    hint: [:lena, :sam, :pip, :flora],
     deadline: 15,
     setting: Setting("""
       #BF^PSL^lsp^
@@ -201,6 +209,7 @@ pub const all: List<Puzzle> = [
       rest: parse("G2 E2 D2 C2 D1 E1 D1 E1 G2 E2 G2 A2 E2 A2 G2 E2 D2 C6"),
       chords: parse("C12 C12 C6 A6 G6 C6"),
     },
+    hint: [:wanda, :coco, :lena, :flora, :otto],
     deadline: 16,
     setting: Setting("""
       ^fLs^~#b^oV^

@@ -5,6 +5,7 @@ import ../game
 import ../jukebox
 import ../progress
 import ../rules/puzzles
+import ./help { HelpButton }
 import ./tool { Tool }
 
 const puzzle_indexes = List.filled_by(puzzles.all.size, i => i)
@@ -35,6 +36,7 @@ pub view Masthead() {
         icon={if progress.is_muted { icons.volume_x } else { icons.volume_2 }}
         on.click={jukebox.toggle_mute()}
       />
+      <HelpButton/>
     </div>
   </header>
 }

@@ -6,6 +6,7 @@ import ../rules/person { Person }
 import ../rules/puzzle { clock_time }
 import ../rules/schedule { Entry }
 import ./figures { Portrait }
+import ./help { Hint, Primer }
 import ./tool { Tool }
 
 pub view Timetable() {
@@ -37,6 +38,8 @@ pub view Timetable() {
         if entry.resident.person != :viola { <Row entry={entry}/> }
       }
     </ul>
+    if game.puzzle_index < 2 { <Primer/> }
+    <Hint key={game.puzzle.id} line={game.puzzle.hint}/>
   </section>
 }
 

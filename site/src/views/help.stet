@@ -1,0 +1,83 @@
+// The rules, in brief for the first mornings and in full in a dialog, and the hints.
+import icons { Icon }
+import widgets/dialog
+import widgets/shortcuts
+import ../commands
+import ../rules/person { Person }
+import ./figures { Portrait }
+import ./tool { Tool }
+
+pub view Primer() {
+  <ol class="primer">
+    <li><strong>"Plan."</strong> " Slide a bar to change when someone leaves home."</li>
+    <li>
+      <strong>"Meet."</strong> " Anyone next to a whistler picks up the tune, and mishears it."
+    </li>
+    <li>
+      <strong>"Listen."</strong> " Viola needs every note right, the first time that she hears it."
+    </li>
+  </ol>
+}
+
+pub view HelpButton() {
+  var is_open = false
+
+  <Tool label="How to play" icon={icons.circle_question_mark} on.click={@is_open = true}/>
+  if @is_open {
+    <dialog.Dialog class="help" aria-label="How to play" on.close={@is_open = false}>
+      <header>
+        <h2>"How to play"</h2>
+        <Tool label="Close" icon={icons.x} on.click={@is_open = false}/>
+      </header>
+      <Rules/>
+      <h3>"Keys"</h3>
+      <p>"On the map, the arrow keys move a cursor, and Enter adds or removes a stop."</p>
+      <shortcuts.Sheet commands={commands.all}/>
+    </dialog.Dialog>
+  }
+}
+
+view Rules() {
+  <p>
+    "Viola has a song on the tip of her tongue. Plan everyone’s errands so that Bruno’s tune, "
+    "misheard along the way, reaches her window with every pitch and every length right."
+  </p>
+  <h3>"Planning"</h3>
+  <ul>
+    <li>"Everyone walks a tile a minute, from home to the shop of their color."</li>
+    <li>"Slide someone’s bar to change when they leave. Click streets to give them stops."</li>
+    <li>"Wind the clock to see where everyone will be. A note on the map marks each meeting."</li>
+    <li>"In a tune, a note lasts one beat, and one more for each dot."</li>
+  </ul>
+  <h3>"Overhearing"</h3>
+  <ul>
+    <li>
+      "A whistle carries to the eight tiles around it. Walkers only hear or whistle outdoors."
+    </li>
+    <li>"Everyone keeps the first tune that they hear, changed once by their own habit."</li>
+    <li>"They whistle it from the next minute on. Viola only listens."</li>
+    <li>
+      "Of several whistlers, the nearest is heard. A tie goes to whoever is higher in the list."
+    </li>
+  </ul>
+}
+
+// Gives away one more person in a winning line each time it's asked.
+pub view Hint(line: [Person]) {
+  var shown = 0
+
+  <footer class="hint">
+    <button class="ghost small" disabled={@shown == line.size} on.click={@shown += 1}>
+      <Icon name={icons.lightbulb}/>"Hint"
+    </button>
+    <p aria-live="polite">
+      if @shown > 0 {
+        "Try Bruno "
+        for person in line[..@shown] {
+          <span>"→ " <Portrait person={person}/>"{person.title} "</span>
+        }
+        if @shown == line.size { "→ Viola" } else { "→ …" }
+      }
+    </p>
+  </footer>
+}

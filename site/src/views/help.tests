@@ -1,0 +1,23 @@
+import test_tabs { css, role }
+import ../player { open_morning }
+
+with test_tabs
+
+test "hints come one person at a time, and start over for another morning" {
+  tab = open_morning(4)
+  tab.click("Hint")
+  expect tab.texts(css(".hint p")) == ["Try Bruno → Wanda → …"]
+  tab.click("Hint")
+  expect tab.texts(css(".hint p")) == ["Try Bruno → Wanda → Pip → Viola"]
+  expect tab.is_disabled("Hint")
+  tab.click("Morning 1")
+  expect tab.texts(css(".hint")) == ["Hint"] and tab.is_enabled("Hint")
+}
+
+test "the rules open and close" {
+  tab = open_morning(1)
+  tab.click("How to play")
+  expect tab.has_text(role(:dialog), "the nearest is heard")
+  tab.click("Close")
+  expect tab.count(role(:dialog)) == 0
+}
