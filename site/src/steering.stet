@@ -5,7 +5,8 @@ import ./rules/errand { Refusal }
 import ./rules/grip { Grip }
 import ./rules/town { Spot, all_spots }
 
-data Drag { pointer_id: Int, grip: Grip, has_moved: Bool = false }
+// `refusal` is why the stop couldn't follow the pointer to the last street that it was over.
+data Drag { pointer_id: Int, grip: Grip, has_moved: Bool = false, refusal: Refusal? = none }
 
 var drag: Drag? = none
 
@@ -32,11 +33,13 @@ pub fn move(pointer_id: Int, spot: Spot) {
   if @cursor == spot { return }
   @cursor = spot
   held = @drag else return
-  if held.pointer_id != pointer_id { return }
-  @drag = Drag { ..held, has_moved: true }
 
-  // Over a tile that won't do, the stop waits at the last one that would.
-  game.try_out(held.grip.person, held.grip.dropped_at(spot)) catch _ { return }
+  // A finger that slips off the edge of a street has still only tapped it.
+  if held.pointer_id != pointer_id or not game.puzzle.setting.town.is_street(spot) { return }
+  @drag = Drag { ..held, has_moved: true, refusal: none }
+  game.try_out(held.grip.person, held.grip.dropped_at(spot)) catch refusal {
+    @drag = Drag { ..held, has_moved: true, refusal }
+  }
 }
 
 pub fn release(pointer_id: Int) {
@@ -44,6 +47,7 @@ pub fn release(pointer_id: Int) {
   if held.pointer_id != pointer_id { return }
   @drag = none
   if held.has_moved { game.settle() } else { click(held.grip) }
+  if held.refusal is some(refusal) { explain(refusal, held.grip.person.title) }
 }
 
 pub fn cancel() {
@@ -69,19 +73,21 @@ pub fn click_cursor() {
 
 fn click(grip: Grip) {
   game.try_out(grip.person, grip.clicked()) catch refusal {
-    toasts.show(explain(refusal, grip.person.title), kind: :warning)
+    explain(refusal, grip.person.title)
     return
   }
 
   game.settle()
 }
 
-fn explain(refusal: Refusal, name: Str) -> Text {
-  match refusal {
+fn explain(refusal: Refusal, name: Str) {
+  reason = match refusal {
     :no_way => "No street leads there from {name}’s door."
     :too_long(minutes) =>
       "That would take {name} {minutes} minutes, and there are only {game.puzzle.deadline}."
   }
+
+  toasts.show(reason, kind: :warning)
 }
 
 fn select_owner(building: Spot) {

@@ -46,6 +46,14 @@ test "a dragged stop stays at the last tile that would do" {
   tab.pointer_up()
   expect tab.attribute(css(".stop"), "transform") == "translate(510.0 210.0)"
   expect times(tab, :bruno) == "7:00 to 7:12"
+  expect tab.is_visible("That would take Bruno 22 minutes, and there are only 15.")
+}
+
+test "a click that slips off the street still counts" {
+  tab = open_morning(1)
+  start_drag(tab, [(7, 3), (7, 4)])
+  tab.pointer_up()
+  expect flags(tab) == 1 and times(tab, :bruno) == "7:00 to 7:10"
 }
 
 test "a long walk leaves earlier, and dragging it back restores the departure" {
