@@ -69,7 +69,8 @@ main { max-width: 86rem; margin-inline: auto; padding: 0 clamp(0.5rem, 2vw, 1.25
 .tune-card {
   display: grid;
   grid-template-columns: minmax(0, 1fr);
-  align-content: start;
+  align-content: space-between;
+  gap: 0;
   padding: 0.35rem 0.5rem;
   border: 1px solid color-mix(in srgb, var(--coat) 40%, var(--paper));
   border-radius: 10px;

@@ -1,5 +1,5 @@
 import test_tabs { css, open_tab, wait }
-import ./player { Silent, hertz }
+import ./player { Silent, hertz, open_morning, skip_through }
 
 with test_tabs
 
@@ -30,4 +30,17 @@ test "pressing a tune plays it, and lights each note as it sounds" with Speaker 
   wait(2s)
   expect tab.count(css(".sounding")) == 0
   expect Speaker.play.calls.map(call => hertz(call.args.tones)) == ["659 587 523 587 659"]
+}
+
+test "the busiest morning fits a phone" {
+  tab = open_morning(9)
+  tab.resize(360, 740)
+  skip_through(tab)
+  expect not tab.overflows_horizontally(css("html"))
+  expect not tab.overflows_horizontally(css(".tree"))
+}
+
+test "nothing breaks under random use" {
+  set_time_limit(3m)
+  open_morning(6).run_random_steps(60)
 }

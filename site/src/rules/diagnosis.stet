@@ -72,7 +72,7 @@ fn tally(marks: [Mark], kinds: [Mark], one: Str, many: Str) -> Text? {
   if count == 0 { none } else { count.with_noun(one, many) }
 }
 
-pub fn join_with_and(parts: [Text]) -> Text {
+fn join_with_and(parts: [Text]) -> Text {
   if parts.size < 2 { return parts.join("") }
   "{parts[..parts.size - 1].join(", ")} and {parts[parts.size - 1]}"
 }

@@ -176,8 +176,8 @@ pub const all: List<Puzzle> = [
   Puzzle {
     id: "birthday",
     title: "A Surprise for Viola",
-    story: "It’s a special day, and all four neighbors are in on it. Work backwards from the "
-      + "melody: who must have made its first two notes?",
+    story: "It’s a special day. Flora alone gets the tune within a single beat, but nearly "
+      + "isn’t enough for Viola. All four neighbors have to be in on it.",
     first_tune: parse("G2 G1 F2 G2 D2 E4"),
     song: Song {
       title: "Happy Birthday to You",

@@ -1,12 +1,14 @@
 header { display: flex; flex-wrap: wrap; align-items: baseline; gap: 0 0.8rem; }
 .verdict { font-size: 0.92rem; }
-.left-out { font-size: 0.85rem; }
 
 .tree {
   --twig: 0.65rem;
   --joint: 3.2rem;
   --branch: 2px solid light-dark(#bda882, #7b7090);
   --portrait-size: 1.5rem;
+  display: flex;
+  flex-wrap: wrap;
+  column-gap: calc(2 * var(--twig));
   padding: 0.5rem 3px 0;
   container-type: inline-size;
   overflow-x: auto;
@@ -30,6 +32,7 @@ li li:not(:last-child)::after { height: 100%; border-left: var(--branch); }
 /* The cards are as wide as they can be, if everyone is to fit in one line. */
 .tune-card {
   flex: none;
+  min-height: 7.4rem;
   width: clamp(9.6rem, 100cqw / var(--people) - 2 * var(--twig), 14rem);
   margin-bottom: 0.5rem;
 }
@@ -40,9 +43,10 @@ li li:not(:last-child)::after { height: 100%; border-left: var(--branch); }
 .standing-went_astray .standing { color: var(--wrong); font-weight: 700; }
 .standing-went_astray.to-window { border-color: var(--wrong); box-shadow: 0 0 0 1.5px var(--wrong); }
 
-.unheard { border-style: dashed; background: none; }
+.left-out { border-style: dashed; background: none; }
+.left-out .tune { opacity: 0.45; }
 
-.unheard .tune {
+:is(.unheard, .left-out) .tune {
   display: grid;
   place-items: center;
   color: var(--muted-foreground);
@@ -51,8 +55,14 @@ li li:not(:last-child)::after { height: 100%; border-left: var(--branch); }
 
 /* On a narrow screen, the generations go down the page. */
 @media (width < 44rem) {
-  li { display: block; }
+  .tree, li { display: block; }
   li ul::before { display: none; }
-  li li::before { top: -0.5rem; height: calc(var(--joint) + 0.5rem); border: 0; border-left: var(--branch); border-bottom: var(--branch); }
-  .tune-card { width: min(100%, 14rem); }
+  .tune-card { width: min(100%, 16rem); }
+
+  li li::before {
+    top: -0.5rem;
+    height: calc(var(--joint) + 0.5rem);
+    border: var(--branch);
+    border-width: 0 0 2px 2px;
+  }
 }

@@ -4,30 +4,27 @@ import icons { Icon }
 import ../game
 import ../jukebox
 import ../morning
-import ../rules/diagnosis { Standing, blame, faults, join_with_and }
+import ../rules/diagnosis { Standing, blame, faults }
 import ../rules/family { Member }
+import ../rules/person { Person }
 import ../rules/puzzle { clock_time }
 import ./figures { Portrait }
 import ./tune_picture { TunePicture }
 
 pub view FamilyTree() {
-  live left_out = game.puzzle.setting.residents
-    .filter(it => it.person != :viola and game.family.member(it.person) is none)
-    .map(it => "{it.person.title}")
+  live residents = game.puzzle.setting.residents
 
   <section class="panel family">
     <header>
       <h2>"Family tree"</h2>
       <p class="verdict" role="status">{verdict()}</p>
     </header>
-    if game.family.member(:bruno) is some(baker) {
-      <ul class="tree" style.--people={game.puzzle.setting.residents.size}>
-        <Branch member={baker}/>
-      </ul>
-    }
-    if not @left_out.is_empty() {
-      <p class="left-out muted">"No tune reaches {join_with_and(@left_out)}."</p>
-    }
+    <ul class="tree" style.--people={@residents.size}>
+      if game.family.member(:bruno) is some(baker) { <Branch member={baker}/> }
+      for resident in @residents {
+        if game.family.member(resident.person) is none { <LeftOut person={resident.person}/> }
+      }
+    </ul>
   </section>
 }
 
@@ -70,7 +67,7 @@ view HeardTune(member: Member) {
     class.to-window={game.family.line_to_window().has(@person)}
     on.click={morning.listen_to(:learned_by(@person), @person, member.tune)}
   >
-    <Title member={member}/>
+    <Title person={member.person} minute={member.minute}/>
     <TunePicture
       notes={member.tune}
       sounding={jukebox.sounding_note(:learned_by(@person))}
@@ -93,16 +90,26 @@ table remark(standing: Standing, is_at_window: Bool) -> Str {
 
 view UnheardTune(member: Member) {
   <div class="tune-card unheard person-{member.person.name}">
-    <Title member={member}/>
+    <Title person={member.person} minute={member.minute}/>
     <span class="tune" aria-hidden="true">"?"</span>
     <span class="standing">"Not heard yet"</span>
   </div>
 }
 
-view Title(member: Member) {
+view LeftOut(person: Person) {
+  <li>
+    <div class="tune-card left-out person-{person.name}">
+      <Title person={person}/>
+      <span class="tune" aria-hidden="true"><Icon name={icons.ear_off}/></span>
+      <span class="standing">"Out of earshot"</span>
+    </div>
+  </li>
+}
+
+view Title(person: Person, minute: Int? = none) {
   <span class="card-title name">
-    <Portrait person={member.person}/>
-    <strong>{member.person.title}</strong>
-    <span class="muted">{clock_time(member.minute)}</span>
+    <Portrait person={person}/>
+    <strong>{person.title}</strong>
+    if minute is some(learned_at) { <span class="muted">{clock_time(learned_at)}</span> }
   </span>
 }

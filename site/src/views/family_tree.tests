@@ -13,7 +13,7 @@ fn pupils_of(tab: BrowserTab, name: Str) -> List<Text> {
 test "the branches follow the plans, and each tune is shown once it has been heard" {
   tab = open_morning(1)
   expect verdict_in(tab) == "As planned, nobody whistles within earshot of Viola."
-  expect tab.is_visible("No tune reaches Pip.")
+  expect tab.texts(css(".left-out .name")) == ["Pip", "Viola"]
 
   tab.type("Pip leaves at", "4")
   expect pupils_of(tab, "Bruno") == ["Pip 7:04"] and pupils_of(tab, "Pip") == ["Viola 7:11"]

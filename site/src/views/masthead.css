@@ -8,6 +8,7 @@ header {
 
 h1 { margin: 0 auto 0 0; font-size: clamp(1.25rem, 5vw, 1.7rem); }
 em { color: var(--primary-text); font-weight: 400; }
+.tagline { flex: 1; margin: 0.3rem 0 0; font: italic 1.05rem var(--font-heading); }
 
 .mornings { gap: 0.3rem; margin: 0; padding: 0; border: 0; box-shadow: none; overflow: visible; }
 
@@ -44,6 +45,10 @@ em { color: var(--primary-text); font-weight: 400; }
 }
 
 .tools { display: flex; }
+
+@media (width < 72rem) {
+  .tagline { display: none; }
+}
 
 @media (width < 44rem) {
   .mornings { order: 1; justify-content: space-between; width: 100%; gap: 0; }

@@ -13,6 +13,7 @@ const puzzle_indexes = List.filled_by(puzzles.all.size, i => i)
 pub view Masthead() {
   <header>
     <h1>"Whistled " <em>"Across"</em> " Town"</h1>
+    <p class="tagline muted">"Everyone mishears it. Get it to Viola’s window just right."</p>
     <tabs.Tabs
       id="mornings"
       class="mornings"

@@ -2,14 +2,24 @@
 import icons { Icon }
 import ../game
 import ../jukebox
+import ../progress
 import ../rules/puzzles
 import ./figures { Portrait }
 import ./geometry { center }
 
 pub view Ovation() {
+  live has_every_song = puzzles.all.all(puzzle => progress.is_solved(puzzle))
+
   <div class="ovation">
     <Portrait person={:viola}/>
-    <p>"“That’s the one!”" <strong>{game.puzzle.song.title}</strong></p>
+    <p>
+      if @has_every_song {
+        "“That’s every song I was missing. Thank you!”"
+      } else {
+        "“That’s the one!”"
+      }
+      <strong>{game.puzzle.song.title}</strong>
+    </p>
     <button
       on.click={if jukebox.is_reciting { jukebox.stop() } else { jukebox.recite(game.puzzle.song) }}
     >

@@ -16,7 +16,7 @@ test "every morning can be won with the page's own controls" {
     expect tab.texts(css(".ovation strong")) == [puzzles.all[i].song.title]
   }
 
-  expect not tab.is_visible("Next morning")
+  expect not tab.is_visible("Next morning") and tab.has_text(css(".ovation"), "every song")
 }
 
 test "Viola answers the right melody with the rest of the song, once, and again if asked" {
@@ -24,7 +24,7 @@ test "Viola answers the right melody with the rest of the song, once, and again 
   tab.type("Pip leaves at", "3")
   play_through(tab)
   expect tab.is_visible("Viola hears Pip, and turns to her piano!")
-  expect Speaker.play.calls.size == 3
+  expect tab.has_text(css(".ovation"), "That’s the one!") and Speaker.play.calls.size == 3
   expect hertz(Speaker.play.calls[2].args.tones[..8]) == "659 587 523 587 659 659 659 587"
   tab.click("Stop")
   tab.click("Encore")

@@ -1,3 +1,4 @@
+.timetable { display: flex; flex-direction: column; padding-top: 0.5rem; }
 header { display: flex; align-items: center; }
 header p { flex: 1; padding-left: 0.6rem; font-size: 0.85rem; }
 ul { margin: 0.3rem -0.5rem 0; padding: 0; list-style: none; }
@@ -19,7 +20,16 @@ li {
   box-shadow: inset 0 0 0 1.5px var(--coat);
 }
 
-.who { display: flex; align-items: center; justify-content: start; gap: 0.5rem; background: none; text-align: start; line-height: inherit; }
+.who {
+  display: flex;
+  align-items: center;
+  justify-content: start;
+  gap: 0.5rem;
+  background: none;
+  line-height: inherit;
+  text-align: start;
+}
+
 small { display: block; color: inherit; font-size: 0.82rem; }
 .stays { grid-column: span 2; font-size: 0.82rem; }
 .times { font-variant-numeric: tabular-nums; text-align: end; white-space: nowrap; }
@@ -84,6 +94,8 @@ input::-moz-range-thumb {
 }
 
 @media (width < 32rem) {
-  li { grid-template-columns: 10rem minmax(0, 1fr) 2.5rem; --portrait-size: 2rem; }
+  li { grid-template-columns: 11rem minmax(0, 1fr) 2.4rem; --portrait-size: 1.9rem; }
+  small { font-size: 0.76rem; }
+  input { height: 2.2rem; }
   .job { display: none; }
 }
