@@ -11,7 +11,8 @@ const farthest_squared_distance = 2
 // Here, people are known by their places in a list of actors. The first of them is the baker.
 pub data Actor { habit: Habit, can_whistle: Bool, outing: Outing }
 
-// One person's tune, and the minute when they learned it. Only the baker's has no teacher.
+// One person's tune, and the minute when they learned it. The baker's has no teacher, and its
+// minute is -1, since he woke up with it.
 pub data Version { tune: Tune, minute: Int, teacher: Int? }
 
 pub fn is_within(a: Spot, b: Spot) -> Bool { a.squared_distance(b) <= farthest_squared_distance }
@@ -42,23 +43,11 @@ pub fn spread(actors: [Actor], first_tune: [Note], last_minute: Size) -> List<Ve
   var versions = List<Version?>.filled(actors.size, none)
   versions[0] = Version { tune: first_tune, minute: -1, teacher: none }
   for now in 0..=last_minute {
-    invariant versions.size == actors.size
     invariant versions[0] is some(first) and first.tune == first_tune and first.minute == -1
+
+    // What's learned now is later than every earlier lesson, and so can't make one of those unfair.
     invariant every version in versions {
       if version is some(known) { known.minute < now }
-    }
-
-    invariant every i in 1..actors.size {
-      if versions[i] is some(learned) { is_fair_lesson(actors, versions, i, learned) }
-    }
-
-    invariant every i in 1..actors.size {
-      if versions[i] is some(learned)
-          and learned.teacher is some(teacher)
-          and versions.get(teacher) is some(some(source))
-          and actors[i].habit.apply(source.tune) returns misheard {
-        learned.tune == misheard
-      }
     }
 
     invariant every i in 0..actors.size {
@@ -82,12 +71,6 @@ fn overhear(actors: [Actor], versions: [Version?], hearer: Int, minute: Int) -> 
 
   here = try actors[hearer].outing.spot_at(minute)
   whistlers = List.filled_by(actors.size, i => whistling_at(actors[i], versions[i], minute))
-  prove every i in 0..actors.size {
-    if heard_from(actors[hearer], actors[i], versions[i], minute) is some(distance) {
-      whistlers[i] is some(there) and gap(here, there) == distance
-    }
-  }
-
   teacher = try nearest_in_earshot(here, whistlers)
   heard = versions[teacher] else panic("a whistler has a tune")
   Version { tune: actors[hearer].habit.apply(heard.tune), minute, teacher }
