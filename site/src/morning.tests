@@ -22,6 +22,21 @@ test "winding the clock shows where everyone is, and who's whistling" {
   expect clock(tab) == "7:07" and Speaker.play.calls.is_empty()
 }
 
+test "someone who's indoors is drawn at home before their walk, and at their shop after it" {
+  tab = open_morning(1)
+  tab.type("Bruno leaves at", "1")
+  expect tab.count(css(".indoors.person-bruno[transform^='translate(90.0 30.0)']")) == 1
+  tab.type("Clock", "8")
+  expect tab.count(css(".indoors.person-bruno[transform^='translate(330.0 150.0)']")) == 1
+}
+
+// A tile is 60 across, so a diagonal neighbor is 85 away, and the next nearest tile is 120.
+test "a whistler's ring takes in just the tiles that are within earshot" {
+  tab = open_morning(1)
+  ring = css(".person-bruno[transform='translate(90.0 90.0)'] > .earshot")
+  expect tab.attribute(ring, "r") == "90"
+}
+
 test "playing starts from seven, and sounds each version in turn from its side of town" {
   tab = open_morning(1)
   tab.type("Pip leaves at", "3")
@@ -70,4 +85,12 @@ test "opening a shorter morning winds the clock back" {
   tab.type("Clock", "16")
   tab.click("Morning 6")
   expect clock(tab) == "7:00"
+}
+
+test "the busiest morning plays to its end at the full frame rate" {
+  set_time_limit(2m)
+  tab = open_morning(9)
+  tab.set_frame_rate(60)
+  play_through(tab)
+  expect clock(tab) == "7:16" and tab.count(css(".unheard")) == 0
 }

@@ -35,6 +35,14 @@ test "the map and the timetable mark where and when a tune is passed on" {
   expect tab.name_of(css(".timetable .person-pip .lesson")) == "Hears Bruno at 7:03"
 }
 
+// Otto and Pip start three tiles apart, and walk toward each other.
+test "the timetable's mark is at the minute of hearing, and shows the whistler" {
+  tab = open_morning(3)
+  style = tab.attribute(css(".timetable .person-pip .lesson"), "style") else ""
+  expect style.replace(" ", "").replace(";", "") == "--at:1"
+  expect tab.count(css(".timetable .person-pip .lesson .person-otto")) == 1
+}
+
 test "the tree shows who led the melody astray, and plays each version" {
   tab = open_morning(4)
   skip_through(tab)
@@ -70,4 +78,11 @@ test "a change of plan keeps the tunes that still come the same way, and hides t
   tab.type("Otto leaves at", "3")
   expect pupils_of(tab, "Pip") == ["Otto 7:03"]
   expect tab.count(css(".unheard.person-otto, .unheard.person-viola")) == 2
+}
+
+test "a tune that was heard in one morning isn't given away in another" {
+  tab = open_morning(3)
+  skip_through(tab)
+  tab.click("Morning 6")
+  expect pupils_of(tab, "Bruno") == ["Otto 7:00"] and tab.count(css(".unheard.person-otto")) == 1
 }
