@@ -32,6 +32,9 @@ body {
 
 main { max-width: 86rem; margin-inline: auto; padding: 0 clamp(0.5rem, 2vw, 1.25rem) 1.5rem; }
 
+/* A toast is always about the map, so it goes on that side. */
+.toasts { --toasts-inset: auto auto 1rem 1rem; }
+
 .panel {
   min-width: 0;
   padding: 0.8rem 1rem;

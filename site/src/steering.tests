@@ -22,11 +22,15 @@ test "a click adds a stop, and a second click removes it" {
   expect flags(tab) == 0 and times(tab, :bruno) == "7:00 to 7:06"
 }
 
-test "the caption says who passes a tile, and when" {
+test "the caption says who passes a tile and when, or whose building it is" {
   tab = open_morning(1)
   click_tile(tab, 7, 3)
   point(tab, 6, 3)
   expect tab.is_visible("Passing here: Bruno at 7:07 and 7:09, Pip at 7:03.")
+  point(tab, 3, 2)
+  expect tab.is_visible("Pip the paperboy lives here.")
+  point(tab, 5, 2)
+  expect tab.is_visible("Bruno’s errand ends here, at the café.")
 }
 
 test "a stop that's too far, or across the river, is refused with the reason" {

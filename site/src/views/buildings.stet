@@ -32,7 +32,6 @@ view House(shape: Int) {
 
 view Home(person: Person) {
   <g class="home person-{person.name}">
-    <title>"{person.title}’s home"</title>
     <rect class="roof" x="11" y="-21" width="5" height="14"/>
     <rect class="wall" x="-23" width="46" height="32" rx="2"/>
     <path class="roof" d="M -27 2 L 0 -24 L 27 2 z"/>
@@ -58,7 +57,6 @@ fn sign(person: Person) -> icons.Drawing {
 
 view Shop(person: Person) {
   <g class="shop person-{person.name}">
-    <title>"{person.title}’s errand: {person.errand else ""}"</title>
     <rect class="wall" x="-24" y="-16" width="48" height="48" rx="2"/>
     <rect class="roof" x="-25" y="-17" width="50" height="2"/>
     <path class="lamps" d="M -19 12 h 22 v 14 h -22 z"/>
@@ -74,7 +72,6 @@ view Shop(person: Person) {
 
 view ViolasHouse() {
   <g class="person-viola">
-    <title>"Viola’s window"</title>
     <rect class="wall" x="-25" y="-16" width="50" height="48" rx="2"/>
     <path class="roof" d="M -28 -15 l 8 -11 h 40 l 8 11 z"/>
     <path class="lamps" d="M -15 24 v -21 a 15 15 0 0 1 30 0 v 21 z"/>

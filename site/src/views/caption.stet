@@ -9,13 +9,13 @@ import ../rules/town { Spot }
 import ../steering
 
 pub view Caption() {
-  live passing = steering.cursor.map(passersby) else []
+  live remark = steering.cursor.map(describe) else ""
 
   <p class="caption" aria-live="polite">
-    if morning.latest is some(member) and (morning.phase == :playing or @passing.is_empty()) {
+    if morning.latest is some(member) and (morning.phase == :playing or @remark.is_empty()) {
       {narration(member)}
-    } else if not @passing.is_empty() {
-      "Passing here: {@passing.join(", ")}."
+    } else if not @remark.is_empty() {
+      {@remark}
     } else {
       "Click a street to send " <strong>{game.selected.title}</strong> " by it. "
       if game.selected_entry.plan.stops.is_empty() {
@@ -37,6 +37,19 @@ fn narration(member: Member) -> Text {
   }
 
   "{hearing}, and {member.person.habit.summary.lower_ascii()}."
+}
+
+fn describe(spot: Spot) -> Text {
+  for resident in game.puzzle.setting.residents {
+    person = resident.person
+    if resident.home == spot { return "{person.title} {person.job} lives here." }
+    if resident.destination == spot and person.errand is some(place) {
+      return "{person.title}’s errand ends here, at {place}."
+    }
+  }
+
+  passing = passersby(spot)
+  if passing.is_empty() { "" } else { "Passing here: {passing.join(", ")}." }
 }
 
 fn passersby(spot: Spot) -> List<Text> {

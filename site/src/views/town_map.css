@@ -7,6 +7,8 @@
   cursor: pointer;
 }
 
+#town:focus:not(:focus-visible) { outline: none; }
+
 .cursor { fill: var(--coat); fill-opacity: 0.14; stroke: var(--coat); stroke-width: 2; }
 .plans { transition: opacity 0.4s; }
 .faint { opacity: 0.3; }

@@ -5,7 +5,6 @@ import ../morning
 import ../rules/town { Spot }
 import ../steering
 import ./geometry
-import ./handoffs { Handoffs }
 import ./ovation { FlyingNotes }
 import ./scenery { Scenery }
 import ./townsfolk { Townsfolk }
@@ -39,7 +38,7 @@ pub view TownMap() {
         rx="14"
       />
     }
-    <g class="plans" class.faint={morning.phase == :playing}><Walks/><Handoffs/></g>
+    <g class="plans" class.faint={morning.phase == :playing}><Walks/></g>
     <Townsfolk/>
     if morning.phase != :playing { <Stops/> }
     if jukebox.is_reciting { <FlyingNotes/> }

@@ -1,7 +1,8 @@
-// Everyone's walks, drawn on the streets.
+// Everyone's walks, drawn on the streets, with the meetings that they lead to.
 import ../game
 import ../rules/schedule { Entry }
 import ./geometry { center, in_lane }
+import ./handoffs { Handoffs }
 
 pub view Walks() {
   for entry in game.schedule.entries key entry.resident.person {
@@ -11,6 +12,7 @@ pub view Walks() {
   }
   <g class="chosen person-{game.selected.name}">
     <Walk entry={game.selected_entry}/>
+    <Handoffs/>
     <Minutes entry={game.selected_entry}/>
   </g>
 }
