@@ -57,8 +57,8 @@ These hold for every call that returns. It isn't proved that the code never pani
 
 ## What's only tested
 
-- Each habit's effect. That a walk visits its stops in order, by the shortest way, and is refused
-  only when it should be.
+- Each habit's effect, and which tiles of a map are streets. That a walk visits its stops in order,
+  by the shortest way, and is refused only when it should be.
 - Passing a schedule to `spread` and building the family tree from its answer, which is compared
   with a plain model on generated plans. Finding where a melody went astray.
 - That every morning can be won with the page's own controls, by the line that its hint gives, and

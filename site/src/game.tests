@@ -54,3 +54,15 @@ test "Undo takes back a win's ovation, and never reaches into another morning" {
   tab.click("Morning 2")
   expect tab.is_disabled("Undo") and tab.is_disabled("Redo")
 }
+
+test "a bar stays where an interrupted touch left it, through later changes and a reload" {
+  tab = open_morning(1)
+  minute_width = tab.bounding_box("Bruno leaves at").width / 16.0
+  tab.finger_down("Bruno leaves at", 3.5 * minute_width, 10.0)
+  tab.finger_move("Bruno leaves at", 7.5 * minute_width, 10.0)
+  tab.cancel_touch()
+  expect times(tab, :bruno) == "7:04 to 7:10"
+  tab.type("Pip leaves at", "1")
+  tab.reload()
+  expect times(tab, :bruno) == "7:04 to 7:10"
+}

@@ -89,6 +89,7 @@ view Departure(entry: Entry) {
       on.pointerdown={game.select(@person)}
       on.input={game.try_departure(@person, value)}
       on.change={game.settle()}
+      on.pointercancel={game.settle()}
     />
     <span class="now" style.--at={morning.minute}></span>
     if game.family.member(@person) is some(member) and member.teacher() is some(teacher) {
