@@ -14,6 +14,8 @@ pub table Habit | summary: Str {
 }
 
 pub fn Habit.apply(self, heard: [Note]) -> Tune {
+  claim @turns(heard, result)
+
   if heard.is_empty() { return [] }
   match self {
     :faithful => heard
@@ -39,4 +41,40 @@ fn flip(heard: [Note]) -> Tune {
   }
 
   heard.map(note => Note { ..note, pitch: 2 * heard[0].pitch - note.pitch })
+}
+
+// What each habit means, note by note, for the prover.
+pub spec fn Habit.turns(self, heard: [Note], learned: [Note]) -> Bool {
+  size = heard.size
+  if size == 0 { return learned.size == 0 }
+  match self {
+    :faithful => learned == heard
+    :drops_last => learned.size == size - 1 and every i, note in learned { note == heard[i] }
+    :flips => learned.size == size and every i, note in learned {
+      note.length == heard[i].length
+        and note.pitch - heard[0].pitch == heard[0].pitch - heard[i].pitch
+    }
+    :drags => learned.size == size and every i, note in learned {
+      note.pitch == heard[i].pitch and note.length == 2 * heard[i].length
+    }
+    // Half of an odd length is rounded up, so that no note vanishes.
+    :hurries => learned.size == size and every i, note in learned {
+      note.pitch == heard[i].pitch and heard[i].length <= 2 * note.length <= heard[i].length + 1
+    }
+    :reverses => learned.size == size and every i, note in learned { note == heard[size - 1 - i] }
+    :stammers => learned.size == size + 1
+      and every i, note in learned { note == heard[max(i - 1, 0)] }
+    :starts_late => learned.size == size and every i, note in learned {
+      note == heard[if i == size - 1 { 0 } else { i + 1 }]
+    }
+    :sharpens => learned.size == size and every i, note in learned {
+      note.pitch == heard[i].pitch + 1 and note.length == heard[i].length
+    }
+  }
+}
+
+// Those meanings leave nothing open: a habit can make only one thing of a tune.
+pub proof fn has_one_meaning(habit: Habit, heard: [Note], one: [Note], other: [Note]) {
+  require habit.turns(heard, one) and habit.turns(heard, other)
+  claim one == other
 }

@@ -1,3 +1,4 @@
+import ./person { Person }
 import ./tune { parse }
 
 const heard = parse("E1 G2 D3 C4")
@@ -23,4 +24,21 @@ test "every habit copes with one note, or none" {
 
     expect habit.apply(parse("C1")).size == expected
   }
+}
+
+// The proof says what each habit does. This keeps it with the person and the words that promise it.
+test "everyone does to six notes what the page says of them" {
+  six_notes = parse("C1 D2 D3 C'4 G5 B,1")
+  expect Person.all.map(it => ("{it.title}: {it.habit.summary}", it.habit.apply(six_notes))) == [
+    ("Bruno: Keeps every note", six_notes),
+    ("Pip: Drops the last note", parse("C1 D2 D3 C'4 G5")),
+    ("Flora: Swaps rises and falls", parse("C1 B,2 B,3 C,4 F,5 D1")),
+    ("Otto: Doubles every length", parse("C2 D4 D6 C'8 G10 B,2")),
+    ("Wanda: Whistles it backwards", parse("B,1 G5 C'4 D3 D2 C1")),
+    ("Sam: Repeats the first note", parse("C1 C1 D2 D3 C'4 G5 B,1")),
+    ("Lena: Moves the first note last", parse("D2 D3 C'4 G5 B,1 C1")),
+    ("Zara: Halves every long note", parse("C1 D1 D2 C'2 G3 B,1")),
+    ("Coco: Goes one step higher", parse("D1 E2 E3 D'4 A5 C1")),
+    ("Viola: Keeps every note", six_notes),
+  ]
 }
