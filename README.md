@@ -40,6 +40,11 @@ The brief left the rest open.
    one that's longer than the morning is refused. Viola and Coco the parrot stay put.
 8. A tune is "on course" while the habits of those who haven't touched it could still make the
    melody. That doesn't promise that they can all meet in time, though a hint does.
+9. A walk visits its stops in order, and takes the shortest way to each. Where equally short ways
+   part, it prefers a step right, then left, then down, then up. That decides who meets whom, so
+   changing it could spoil a saved winning plan.
+10. Zara rounds half of an odd length up, so three beats become two and one stays one. Flora and
+    Coco count in steps of the C major scale, and Flora keeps the first note.
 
 ## What's proved
 
