@@ -1,8 +1,9 @@
 // A slow, plain retelling of README.md's rules, for tests to compare the game with.
 import ./town { Spot, Town }
 
-// The way from `from` to each tile that can be reached. It lists the walks from shortest to longest,
-// trying right, left, down and up at each step, and keeps the first that gets to each tile.
+// The way from `from` to each tile that can be reached. It lists the walks from shortest to
+// longest, trying right, left, down and up at each step, and keeps the first that gets to each
+// tile.
 pub fn ways_from(streets: Town, from: Spot) -> Map<Spot, List<Spot>> {
   var ways = Map<Spot, List<Spot>>(), walks: List<List<Spot>> = [[from]]
   while not walks.is_empty() {
