@@ -34,19 +34,51 @@ pub fn Errand.follow(self, town: Town, plan: Plan) -> Outing {
     result.departure == plan.departure
   }
 
-  path = @path_through(town, plan.stops)
+  claim if succeeds and plan.departure + result.duration() > @deadline {
+    result.arrival() == @deadline
+  }
+
+  claim if succeeds and plan.departure < 0 { result.departure == 0 }
+  claim if succeeds { is_best_tour(town, result.path, @from, plan.stops + [@to]) }
+
+  // A plan is refused only if no walk at all could visit its stops in time.
+  claim if fails {
+    every walk: List<Spot> {
+      if is_tour(town, walk, @from, plan.stops + [@to]) { walk.size - 1 > @deadline }
+    }
+  }
+
+  path = path_through(town, @from, plan.stops + [@to])
   duration = path.size - 1
   if duration > @deadline { fail Refusal.too_long(duration) }
   Outing { departure: plan.departure.clamp(0, @deadline - duration), path }
 }
 
-fn Errand.path_through(self, town: Town, stops: [Spot]) -> List<Spot> {
-  var path: List<Spot> = [@from]
-  for stop in stops {
-    if not town.walk_on(edit path, stop) { fail Refusal.no_way }
+fn path_through(town: Town, from: Spot, goals: [Spot]) -> List<Spot> {
+  claim if succeeds { town.is_way(result, from, goals.last() else from) }
+  claim if succeeds { is_best_tour(town, result, from, goals) }
+  claim every walk: List<Spot> {
+    if is_tour(town, walk, from, goals) { succeeds and result.size <= walk.size }
   }
 
-  if not town.walk_on(edit path, @to) { fail Refusal.no_way }
+  var path: List<Spot> = [from]
+  for done, goal in goals {
+    invariant town.is_way(path, from, goals[..done].last() else from)
+    invariant is_best_tour(town, path, from, goals[..done])
+    invariant every walk: List<Spot> {
+      if is_tour(town, walk, from, goals[..done]) { path.size <= walk.size }
+    }
+
+    spec before = path
+    if not town.walk_on(edit path, goal) {
+      prove every walk: List<Spot> { not is_tour(town, walk, from, goals[..done + 1]) }
+      proof stays_impossible(town, from, goals, done + 1)
+      fail Refusal.no_way
+    }
+
+    prove path[..before.size - 1 + 1] == before
+  }
+
   path
 }
 
@@ -61,4 +93,40 @@ pub fn Errand.place_for_stop(self, town: Town, stops: [Spot], new_stop: Spot) ->
   }
 
   stops.size
+}
+
+// The rest of this file states the rules for the prover, and never runs.
+
+// Whether a walk starts at `from` and goes along the streets to each goal in turn, ending at the
+// last.
+spec fn is_tour(town: Town, walk: [Spot], from: Spot, goals: [Spot]) -> Bool {
+  decreases goals.size
+
+  goal = goals.last() else return walk == [from]
+  earlier = goals[..goals.size - 1]
+  any turn in 0..walk.size {
+    is_tour(town, walk[..turn + 1], from, earlier)
+      and town.is_way(walk[turn..], earlier.last() else from, goal)
+  }
+}
+
+// The same, where it takes the best way to each.
+pub spec fn is_best_tour(town: Town, walk: [Spot], from: Spot, goals: [Spot]) -> Bool {
+  decreases goals.size
+
+  goal = goals.last() else return walk == [from]
+  earlier = goals[..goals.size - 1]
+  any turn in 0..walk.size {
+    is_best_tour(town, walk[..turn + 1], from, earlier)
+      and town.is_best_way(walk[turn..], earlier.last() else from, goal)
+  }
+}
+
+proof fn stays_impossible(town: Town, from: Spot, goals: [Spot], count: Int) {
+  require 0 <= count <= goals.size
+  require every walk: List<Spot> { not is_tour(town, walk, from, goals[..count]) }
+  decreases goals.size - count
+  claim every walk: List<Spot> { not is_tour(town, walk, from, goals) }
+
+  if count < goals.size { stays_impossible(town, from, goals, count + 1) }
 }
