@@ -99,7 +99,7 @@ pub fn Errand.place_for_stop(self, town: Town, stops: [Spot], new_stop: Spot) ->
 
 // Whether a walk starts at `from` and goes along the streets to each goal in turn, ending at the
 // last.
-spec fn is_tour(town: Town, walk: [Spot], from: Spot, goals: [Spot]) -> Bool {
+pub spec fn is_tour(town: Town, walk: [Spot], from: Spot, goals: [Spot]) -> Bool {
   decreases goals.size
 
   goal = goals.last() else return walk == [from]

@@ -6,12 +6,21 @@ import ./town { Spot, Town }
 import ./tune { Tune }
 
 pub data Resident { key person: Person, home: Spot, destination: Spot? }
+  where (destination is none) == (person is :coco | :viola)
 
 // Viola asks for a song's opening, and plays the rest once she hears it. Each note of `chords` is
 // the root of a chord for her left hand.
 pub data Song { title: Text, opening: Tune, rest: Tune, chords: Tune }
 
+// The residents are in the order of `Person.all`, which settles ties.
 pub data Setting { town: Town, residents: List<Resident> }
+  where residents.first()?.person == :bruno
+    and residents.last()?.person == :viola
+    and every later in 0..residents.size {
+      every earlier in 0..later {
+        Int(residents[earlier].person) < Int(residents[later].person)
+      }
+    }
 
 pub data Puzzle {
   // Progress is saved under this name, so it mustn't change.
@@ -26,7 +35,6 @@ pub data Puzzle {
   setting: Setting,
 }
 
-// The residents are in the order of `Person.all`, so Bruno is the first and Viola is the last.
 pub fn Setting.new(drawing: Str) -> Setting {
   residents = Person.all.filter_map(person => {
     home = try drawn_map.find(drawing, person.title[0])
