@@ -21,7 +21,7 @@ pub fn is_within(a: Spot, b: Spot) -> Bool { a.squared_distance(b) <= farthest_s
 pub fn spread(actors: [Actor], first_tune: [Note], last_minute: Size) -> List<Version?> {
   require actors.size > 0
   claim result.size == actors.size
-  claim result[0] is some(first) and first.tune == first_tune and first.minute == -1
+  claim result[0] == Version { tune: first_tune, minute: -1, teacher: none }
   claim every i in 1..actors.size {
     if result[i] is some(learned) { is_fair_lesson(actors, result, i, learned) }
   }
@@ -30,9 +30,8 @@ pub fn spread(actors: [Actor], first_tune: [Note], last_minute: Size) -> List<Ve
   claim every i in 1..actors.size {
     if result[i] is some(learned)
         and learned.teacher is some(teacher)
-        and result.get(teacher) is some(some(source))
-        and actors[i].habit.apply(source.tune) returns misheard {
-      learned.tune == misheard
+        and result.get(teacher) is some(some(source)) {
+      actors[i].habit.turns(source.tune, learned.tune)
     }
   }
 
@@ -43,7 +42,7 @@ pub fn spread(actors: [Actor], first_tune: [Note], last_minute: Size) -> List<Ve
   var versions = List<Version?>.filled(actors.size, none)
   versions[0] = Version { tune: first_tune, minute: -1, teacher: none }
   for now in 0..=last_minute {
-    invariant versions[0] is some(first) and first.tune == first_tune and first.minute == -1
+    invariant versions[0] == Version { tune: first_tune, minute: -1, teacher: none }
 
     // What's learned now is later than every earlier lesson, and so can't make one of those unfair.
     invariant every version in versions {
@@ -116,7 +115,7 @@ spec fn position(actor: Actor, minute: Int) -> Spot? {
 }
 
 // The squared distance between two people, if the second is whistling within earshot of the first.
-spec fn heard_from(hearer: Actor, whistler: Actor, known: Version?, minute: Int) -> Int? {
+pub spec fn heard_from(hearer: Actor, whistler: Actor, known: Version?, minute: Int) -> Int? {
   distance = gap(try position(hearer, minute), try position(whistler, minute))
   if whistler.can_whistle and (try known).minute < minute and distance <= 2 {
     distance
@@ -127,7 +126,12 @@ spec fn heard_from(hearer: Actor, whistler: Actor, known: Version?, minute: Int)
 
 // Their teacher was within earshot, no whistler was nearer, and a tie went to the first in the
 // list.
-spec fn is_fair_lesson(actors: [Actor], versions: [Version?], i: Int, learned: Version) -> Bool {
+pub spec fn is_fair_lesson(
+  actors: [Actor],
+  versions: [Version?],
+  i: Int,
+  learned: Version,
+) -> Bool {
   teacher = learned.teacher else return false
   if not (0 <= teacher < actors.size) { return false }
   source = versions[teacher] else return false
@@ -146,7 +150,7 @@ spec fn hears_nobody(actors: [Actor], versions: [Version?], i: Int, minute: Int)
 }
 
 // If anyone whistled within their earshot at this minute, they had a tune by the end of it.
-spec fn missed_nothing(actors: [Actor], versions: [Version?], i: Int, minute: Int) -> Bool {
+pub spec fn missed_nothing(actors: [Actor], versions: [Version?], i: Int, minute: Int) -> Bool {
   (versions[i] is some(learned) and learned.minute <= minute)
     or hears_nobody(actors, versions, i, minute)
 }
