@@ -1,7 +1,7 @@
 import ./errand { Plan }
 import ./puzzles
+import ./samples { Picks, picked_streets }
 import ./solutions { move, scheduled, solutions }
-import ./town { all_spots }
 import ./tune { parse }
 
 fn is_won(schedule: Schedule) -> Bool {
@@ -48,7 +48,7 @@ test "those who hear nothing aren't in the family" {
 }
 
 type Small = Int where 0 <= it < 12
-data Wish { who: Small, departure: Small, stop: u8 }
+data Wish { who: Small, departure: Small, stops: Picks }
 
 // A plain retelling of the rules, which keeps only who knows what at the start of each minute.
 fn retell(schedule: Schedule) -> Map<Person, Member> {
@@ -87,16 +87,31 @@ fn retell(schedule: Schedule) -> Map<Person, Member> {
   known
 }
 
-test "any plans give the family that a plain retelling does" (index: Small, wishes: List<Wish>) {
-  var schedule = scheduled(index % puzzles.all.size, [])
-  streets = all_spots.filter(spot => schedule.puzzle.setting.town.is_street(spot))
+// Starting from a solution gives long lineages, which random plans alone seldom do.
+test "any plans give the family that a plain retelling does" (
+  index: Small,
+  is_solved: Bool,
+  wishes: List<Wish>,
+) {
+  morning = index % puzzles.all.size
+  var schedule = scheduled(morning, if is_solved { solutions[morning] } else { [] })
+  expect_retold(schedule)
   for wish in wishes {
     person = schedule.entries[wish.who % schedule.entries.size].resident.person
-    plan = Plan { departure: wish.departure, stops: [streets[Int(wish.stop) % streets.size]] }
-    schedule.set_plan(person, plan) catch _ {
-      schedule.set_plan(person, Plan { ..plan, stops: [] })
-    }
-  }
+    var plan = Plan { departure: wish.departure }
+    schedule.set_plan(person, plan)
 
+    // As on the page, stops are added one at a time, and one that's refused is forgotten.
+    for stop in picked_streets(schedule.puzzle.setting.town, wish.stops) {
+      longer = Plan { ..plan, stops: plan.stops + [stop] }
+      schedule.set_plan(person, longer) catch _ { continue }
+      plan = longer
+    }
+
+    expect_retold(schedule)
+  }
+}
+
+fn expect_retold(schedule: Schedule) {
   expect Family.of(schedule).members == retell(schedule).values().sorted_by(it => Int(it.person))
 }

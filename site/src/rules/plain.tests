@@ -18,3 +18,14 @@ pub fn ways_from(streets: Town, from: Spot) -> Map<Spot, List<Spot>> {
 
   ways
 }
+
+// Returns none if some goal can't be reached.
+pub fn walk_through(streets: Town, from: Spot, goals: [Spot]) -> List<Spot>? {
+  var walk: List<Spot> = [from]
+  for goal in goals {
+    ways = ways_from(streets, walk[walk.size - 1])
+    walk.extend((try ways.get(goal))[1..])
+  }
+
+  walk
+}
