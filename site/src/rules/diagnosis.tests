@@ -1,4 +1,5 @@
 import ./puzzles
+import ./town { Spot }
 import ./tune { parse }
 
 test "order matters only where the habits make it matter" {
@@ -15,8 +16,84 @@ test "the culprit is the first person after whom the melody can't be made" {
   expect recipes.culprit([:bruno, :otto, :flora, :viola]) is none
 }
 
+// Rule 8, word for word.
+fn could_make(melody: [Note], notes: [Note], untouched: [Person]) -> Bool {
+  notes == melody
+    or untouched.any(
+      next => could_make(melody, next.habit.apply(notes), untouched.filter(it => it != next))
+    )
+}
+
+// Checks this member, and everyone who could come after them. Returns how many lineages that was.
+fn check_from(morning: Puzzle, recipes: Recipes, member: Member, earlier_culprit: Person?) -> Int {
+  everyone = morning.setting.residents.map(it => it.person)
+  hearers = everyone.filter(it => member.person != :viola and not member.lineage.has(it))
+  is_mendable = could_make(morning.song.opening, member.tune, hearers.filter(it => it != :viola))
+  culprit: Person? = if is_mendable { none } else { earlier_culprit else member.person }
+  expect recipes.culprit(member.lineage) == culprit
+  expect recipes.standing(member)
+    == if is_mendable {
+      :on_course
+    } else if earlier_culprit is none {
+      :went_astray
+    } else {
+      :already_astray
+    }
+
+  1 + hearers.sum(next => {
+    pupil = Member {
+      ..member,
+      person: next,
+      tune: next.habit.apply(member.tune),
+      lineage: member.lineage + [next],
+    }
+
+    check_from(morning, recipes, pupil, culprit)
+  })
+}
+
+test "every lineage of every morning is judged as the rule says" {
+  counts = puzzles.all.map(morning => {
+    baker = Member {
+      person: :bruno,
+      tune: morning.first_tune,
+      minute: 0,
+      spot: Spot { x: 0, y: 0 },
+      lineage: [:bruno],
+    }
+
+    check_from(morning, Recipes.of(morning), baker, none)
+  })
+
+  // One neighbor makes 2 lines, two make 5, three 16, four 65 and six 1,957. Each may go on to
+  // Viola.
+  expect counts == [2, 2, 16, 5, 65, 16, 65, 65, 1957].map(lines => 2 * lines)
+}
+
 test "the faults are counted, and a note can have two" {
   wanted = parse("C1 D1 E1")
   expect faults(parse("C1 D1"), wanted) == "1 missing note"
   expect faults(parse("D2 E1 E1 C1"), wanted) == "2 wrong pitches, 1 wrong length and 1 extra note"
+}
+
+test "the faults of any wrong tune are named, and counted note by note" (
+  heard: List<(Bool, Bool)>,
+) {
+  wanted = parse("C1 D1 C2 D2")
+  notes = heard.map(((is_high, is_long)) => Note {
+    pitch: if is_high { 1 } else { 0 },
+    length: if is_long { 2 } else { 1 },
+  })
+
+  places = List.filled_by(min(notes.size, wanted.size), i => i)
+  expected = [
+    places.count(i => notes[i].pitch != wanted[i].pitch).with_noun("wrong pitch", "wrong pitches"),
+    places
+      .count(i => notes[i].length != wanted[i].length)
+      .with_noun("wrong length", "wrong lengths"),
+    (notes.size - places.size).with_noun("extra note", "extra notes"),
+    (wanted.size - places.size).with_noun("missing note", "missing notes"),
+  ].filter(part => not part.starts_with("0"))
+
+  expect faults(notes, wanted).replace(" and", ",") == expected.join(", ")
 }
