@@ -4,6 +4,7 @@ import widgets/toasts
 import widgets/tooltips
 import ./commands
 import ./morning
+import ./progress
 import ./sound/speaker { Speaker }
 import ./sound/synth { Synth }
 import ./views/caption { Caption }
@@ -16,6 +17,9 @@ import ./views/timetable { Timetable }
 import ./views/town_map { TownMap }
 
 with Speaker = Synth {}
+
+// Only a win marks a morning as solved, since whoever calls `celebrate` has to prove one.
+claim never uses progress.note_solved except [morning.celebrate]
 
 view Page() {
   <main on.keydown={commands.press(event)}>

@@ -32,6 +32,9 @@ pub live can_redo = @history.can_redo()
 pub live is_untouched = @settled.entries.all(entry => entry.plan == Plan {})
 pub live selected_entry: Entry = @schedule.entry(@selected) else panic("a stranger is selected")
 
+// The proof that a wrong tune has a culprit needs the plans and the recipes to be of one puzzle.
+tested claim @schedule.puzzle.id == @puzzle.id
+
 pub fn open(index: Int) {
   if index == @puzzle_index { return }
   abandon_drag()

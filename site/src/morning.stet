@@ -22,6 +22,9 @@ pub var latest: Member? = none
 pub live is_won = @latest is some(member) and member.wins(game.puzzle.song.opening)
 pub live minute = @time.floor().to_int_clamped(0, game.puzzle.deadline)
 
+// What's narrated and applauded is never left over from other plans, or from another morning.
+tested claim if @latest is some(member) { game.family.members.has(member) }
+
 pub fn play_or_pause() {
   if @phase == :playing {
     pause()
@@ -106,6 +109,8 @@ fn perform(member: Member) {
 }
 
 fn celebrate() {
+  proved require @is_won
+
   progress.note_solved(game.puzzle)
   jukebox.recite(game.puzzle.song)
 }

@@ -4,6 +4,30 @@ import ./sound/speaker { Speaker }
 
 with test_tabs, Speaker = Silent {}
 
+// What a player who has planned every morning has in their browser. If one of these stops winning,
+// so will theirs, so mend the change that did it and leave this file alone.
+const winning_save: Str = embed "golden/winning_save.json"
+
+test "winning plans that were saved by the first version still win" {
+  set_time_limit(2m)
+  tab = open_blank_tab()
+  tab.store(:local, "whistled-across-town", winning_save)
+  tab.visit("/")
+  for number in 1..=9 {
+    tab.click("Morning {number}")
+    skip_through(tab)
+    expect tab.count(css(".solved")) == number
+  }
+}
+
+test "if two tabs change the same morning, the later change wins" {
+  (tab, other) = (open_morning(1), open_morning(1))
+  tab.type("Pip leaves at", "3")
+  other.type("Bruno leaves at", "2")
+  tab.reload()
+  expect tab.texts(css(".times strong")) == ["7:02", "7:00"]
+}
+
 test "each morning keeps its plans, and a reload returns to the last one" {
   tab = open_morning(1)
   tab.type("Pip leaves at", "2")
