@@ -1,6 +1,5 @@
 // Finds where a melody went astray, and puts that into words.
 import ./family { Family, Lineage, Member }
-import ./habit { has_one_meaning }
 import ./person { Person }
 import ./puzzle { Puzzle }
 import ./schedule { Schedule }
@@ -38,7 +37,6 @@ fn endings(puzzle: Puzzle, so_far: [Person], notes: [Note]) -> List<Lineage> {
   var found = List<Lineage>()
   if is_match(notes, puzzle.song.opening) { found.push(so_far + [Person.viola]) }
   for done, resident in puzzle.setting.residents {
-    invariant every recipe in found { is_recipe(puzzle, recipe) }
     invariant every recipe: Lineage {
       if is_recipe(puzzle, recipe) and is_searched(puzzle, so_far, done, recipe) {
         found.has(recipe)
@@ -156,7 +154,6 @@ pub proof fn only_wrong_tunes_have_culprits(
   prove every recipe in recipes.lineages {
     if viola.lineage.is_prefix_of(recipe) { viola.tune == schedule.puzzle.song.opening }
   } by {
-    prove is_recipe(schedule.puzzle, recipe)
     goes_on(schedule.puzzle, recipe, schedule.puzzle.song.opening, viola.lineage, viola.tune)
   }
 

@@ -42,8 +42,6 @@ pub fn spread(actors: [Actor], first_tune: [Note], last_minute: Size) -> List<Ve
   var versions = List<Version?>.filled(actors.size, none)
   versions[0] = Version { tune: first_tune, minute: -1, teacher: none }
   for now in 0..=last_minute {
-    invariant versions[0] == Version { tune: first_tune, minute: -1, teacher: none }
-
     // What's learned now is later than every earlier lesson, and so can't make one of those unfair.
     invariant every version in versions {
       if version is some(known) { known.minute < now }

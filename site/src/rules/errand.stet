@@ -63,20 +63,15 @@ fn path_through(town: Town, from: Spot, goals: [Spot]) -> List<Spot> {
 
   var path: List<Spot> = [from]
   for done, goal in goals {
-    invariant town.is_way(path, from, goals[..done].last() else from)
     invariant is_best_tour(town, path, from, goals[..done])
     invariant every walk: List<Spot> {
       if is_tour(town, walk, from, goals[..done]) { path.size <= walk.size }
     }
 
-    spec before = path
     if not town.walk_on(edit path, goal) {
-      prove every walk: List<Spot> { not is_tour(town, walk, from, goals[..done + 1]) }
       proof stays_impossible(town, from, goals, done + 1)
       fail Refusal.no_way
     }
-
-    prove path[..before.size - 1 + 1] == before
   }
 
   path

@@ -40,7 +40,6 @@ proof fn brings_one_tune(puzzle: Puzzle, lineage: [Person], one: [Note], other: 
     }
   } by {
     brings_one_tune(puzzle, earlier, a, b)
-    has_one_meaning(lineage[lineage.size - 1].habit, a, one, other)
   }
 }
 
@@ -59,7 +58,6 @@ proof fn goes_on(
 
   earlier = lineage[..lineage.size - 1]
   if lineage.size == start.size {
-    prove lineage == start
     brings_one_tune(puzzle, start, notes, start_notes)
   } else {
     prove every heard: Tune {

@@ -193,7 +193,6 @@ proof fn is_not_missed(
   claim any member in members { member.person == person and member.minute <= minute }
 
   if people.find(person) is some(hearer) {
-    finds_the_entry(schedule, hearer, minute)
     prove earshot.missed_nothing(actors, versions, hearer, minute)
     prove every place in 0..people.size {
       if is_made_from(people, actors, versions, place, whistler) {
@@ -217,7 +216,6 @@ proof fn keeps_the_rules(
   claim every member in members { has_fair_origin(schedule, members, member) }
   claim misses_nobody(schedule, members)
 
-  prove any member in members { is_made_from(people, actors, versions, 0, member) }
   prove every member in members {
     every place in 0..people.size {
       if is_made_from(people, actors, versions, place, member) {

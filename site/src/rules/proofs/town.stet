@@ -89,10 +89,7 @@ proof fn best_steps_count_down(town: Town, steps: Map<Spot, Int>, way: [Spot], a
   decreases way.size - at
   claim steps.get(way[at]) == way.size - 1 - at
 
-  if at + 1 < way.size {
-    best_steps_count_down(town, steps, way, at + 1)
-    prove town.is_best_step(steps, way[at], way[at + 1])
-  }
+  if at + 1 < way.size { best_steps_count_down(town, steps, way, at + 1) }
 }
 
 proof fn best_steps_make_the_best_way(town: Town, steps: Map<Spot, Int>, way: [Spot], goal: Spot) {
