@@ -48,37 +48,59 @@ The brief left the rest open.
 
 ## What's proved
 
-These hold for every call that returns. It isn't proved that the code never panics.
+These hold for any map and any plans, for every call that returns. It isn't proved that the code
+always ends or never panics, and no claim says what a view draws.
 
-- **Who learns from whom** (`spread`, in earshot.stet). For any walks, everyone who learns does so
-  from someone who's outdoors, already knows a tune and is within earshot. No whistler is nearer, a
-  tie goes to the first in the list, and nobody misses a whistle that they could have heard sooner.
-- **What they learn** (`spread`). It's their teacher's tune with their own habit applied once. Of
-  what the habits do, only the function that turns rises into falls is proved.
+- **Who learns from whom** (`Family.of`, which the page shows and judges). Bruno starts with the
+  morning's tune. Everyone else who learns does so once, from someone who's outdoors, already knows
+  a tune, is within earshot and isn't Viola. No whistler is nearer, a tie goes to the first in the
+  list, and nobody misses a whistle that they could have heard sooner.
+- **What they learn** (`Family.of` and `Habit.apply`). It's their teacher's tune with their own
+  habit applied once, and its lineage is their teacher's with their own name added. What each of the
+  nine habits does is proved for every pitch and length. Who has which habit is only tested.
 - **Winning** (`Member.wins` and `is_match`). A tune wins if, and only if, it's Viola's and has the
-  same number of notes as the melody, with the same pitches and lengths.
+  same number of notes as the melody, with the same pitches and lengths. No handler marks a morning
+  as solved unless the page counts it as won (`celebrate`). That the page judges the right tune
+  against the right melody is only tested.
 - **Walks** (`Schedule`). Every errand's walk goes from its own doorstep to its shop's, a street
-  tile at a time, within the morning. A plan that's refused changes nothing.
+  tile at a time, within the morning. It visits its stops in order, by the shortest ways, and
+  chooses between equal ones as rule 9 says. Viola and Coco are at home all morning, and nobody is
+  missing or out of order. Which tiles are streets is only tested.
+- **Changing a plan** (`Schedule.set_plan`). A walker gets the stops that were asked for and the
+  nearest departure that fits, and nobody else is changed. A plan is refused only if no walk at all
+  could visit its stops in time, and then nothing changes. The reason that's given is only tested.
+- **Where it went astray** (diagnosis.stet). The game knows every line of people that would make the
+  melody, and no others. The culprit is the first person to leave all of those lines. Viola's tune
+  has a culprit if, and only if, it's wrong, so the verdict always has someone to name. That the
+  page pairs a morning's lines with the same morning's plans is only tested.
+
+A map doesn't build unless it has Bruno and Viola, and a shop for everyone but Viola and Coco.
 
 ## What's only tested
 
-- Each habit's effect, and which tiles of a map are streets. That a walk visits its stops in order,
-  by the shortest way, and is refused only when it should be.
-- Passing a schedule to `spread` and building the family tree from its answer, which is compared
-  with a plain model on generated plans. Finding where a melody went astray.
-- That every morning can be won with the page's own controls, by the line that its hint gives, and
-  that none is won to begin with.
-- The page: the times, walks, tunes and verdicts that it shows, the frequencies that it asks for,
-  interrupted drags, pausing, undo, saving, and fitting a phone.
-
-No test listens to the synthesizer's output. One whistled tune and one song were rendered and
-measured by hand, the tune for its pitches and both for clipping. Nobody has judged them by ear.
+- Reading maps and tunes, and who has which habit, by examples.
+- The reason for a refusal, each tune's label in the family tree, and the count of a tune's faults.
+  Each is compared with a plain model, the labels for every possible lineage of all nine mornings.
+  Plain models also back up the proofs, for the way between any two streets, and for the families
+  that generated plans of up to eight stops lead to.
+- That every errand can be run in time, that every morning can be won with the page's own controls,
+  by the line that its hint gives, and that none is won to begin with.
+- That winning plans which a player has already saved still win (site/src/golden).
+- The page: the times, walks, tunes and verdicts that it shows, placing and dragging stops, pausing,
+  undo, saving, two tabs, and fitting a phone. After each event of each page test, the plans have to
+  be the open morning's, and the tune that's narrated has to be one that they lead to.
+- The sound. test/sound.mjs presses the built page's buttons in Chromium, and measures what comes
+  out. All ten voices sound the notes that the tree shows, beat by beat, within 30 cents for a
+  whistle and 5 for the piano. No song is silent or clips, and one song's melody is checked too.
+  Repeated whistles are distinct, muting or a new tune cuts the last one off, a whistle comes from
+  its own side of town, and suspended audio wakes. Nobody has judged the sound by ear.
 
 ## The code
 
 In site/src, rules/ has the game as plain functions, sound/ turns tunes into Web Audio, and views/
 draws the page. The files beside app.stet hold its state. The mornings are in rules/puzzles.stet,
-and their solutions, which are spoilers, in rules/solutions.tests.
+and their solutions, which are spoilers, in rules/solutions.tests. A rule's claims are beside its
+code, and the longer proofs are in rules/proofs.
 
 The page uses Stet's look, icons, tabs, dialog, toasts, tooltips, shortcuts and extra/undo. It
 leaves three parts that might have fit:
