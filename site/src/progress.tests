@@ -20,12 +20,22 @@ test "winning plans that were saved by the first version still win" {
   }
 }
 
-test "if two tabs change the same morning, the later change wins" {
+test "if two tabs change the same morning, both changes are kept" {
   (tab, other) = (open_morning(1), open_morning(1))
   tab.type("Pip leaves at", "3")
   other.type("Bruno leaves at", "2")
   tab.reload()
-  expect tab.texts(css(".times strong")) == ["7:02", "7:00"]
+  expect tab.texts(css(".times strong")) == ["7:02", "7:03"]
+}
+
+test "muting in another tab silences this one's song" {
+  tab = open_morning(1)
+  tab.click(css(".request button.person-viola"))
+  hushes = Speaker.hush.calls.size
+  tab.store(:local, "whistled-across-town", `{"last_opened": "joy"}`)
+  expect Speaker.hush.calls.size == hushes
+  tab.store(:local, "whistled-across-town", `{"is_muted": true}`)
+  expect tab.is_visible("Unmute") and Speaker.hush.calls.size == hushes + 1
 }
 
 test "each morning keeps its plans, and a reload returns to the last one" {
