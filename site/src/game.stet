@@ -35,6 +35,9 @@ pub live selected_entry: Entry = @schedule.entry(@selected) else panic("a strang
 // The proof that a wrong tune has a culprit needs the plans and the recipes to be of one puzzle.
 tested claim @schedule.puzzle.id == @puzzle.id
 
+// A reload would bring back just these plans, whatever other tabs have done.
+tested claim @settled == progress.load(@puzzle)
+
 pub fn open(index: Int) {
   if index == @puzzle_index { return }
   abandon_drag()

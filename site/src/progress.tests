@@ -1,4 +1,4 @@
-import test_tabs { css, open_blank_tab }
+import test_tabs { css, open_blank_tab, open_tab }
 import ./player { Silent, click_tile, open_morning, play_through, skip_through, times }
 import ./sound/speaker { Speaker }
 
@@ -26,6 +26,76 @@ test "if two tabs change the same morning, both changes are kept" {
   other.type("Bruno leaves at", "2")
   tab.reload()
   expect tab.texts(css(".times strong")) == ["7:02", "7:03"]
+}
+
+type Departure = Int where 0 <= it <= 5
+type Step = move_bruno(Departure) | move_pip(Departure) | undo | start_over | listen
+type Turns = List<(Bool, Step)> where 3 <= it.size <= 8
+
+// The model has one pair of departures for both tabs. Only the tab that last changed them can undo,
+// and only as far back as the other's last change.
+test "two tabs that take turns show the same plans, and neither undoes the other's" (turns: Turns) {
+  set_time_limit(3m)
+  tabs = [open_tab("/"), open_tab("/")]
+  var departures = (0, 0), earlier = List<(Int, Int)>(), last_writer = 0
+  for (is_second, step) in turns {
+    writer = if is_second { 1 } else { 0 }
+    tab = tabs[writer]
+    var changed = departures
+    match step {
+      :move_bruno(minute) => {
+        tab.type("Bruno leaves at", "{minute}")
+        changed.0 = minute
+      }
+      :move_pip(minute) => {
+        tab.type("Pip leaves at", "{minute}")
+        changed.1 = minute
+      }
+      :start_over => if departures != (0, 0) {
+        tab.click("Start over")
+        changed = (0, 0)
+      }
+      :undo => if writer == last_writer and earlier.pop() is some(before) {
+        tab.click("Undo")
+        (departures, changed) = (before, before)
+      }
+      :listen => skip_through(tab)
+    }
+
+    if changed != departures {
+      if writer != last_writer { earlier.clear() }
+      earlier.push(departures)
+      (departures, last_writer) = (changed, writer)
+    }
+
+    for i, either in tabs {
+      expect either.texts(css(".times strong")) == ["7:0{departures.0}", "7:0{departures.1}"]
+      expect either.is_enabled("Undo") == (i == last_writer and not earlier.is_empty())
+    }
+  }
+}
+
+// A tab that's frozen in the background isn't told what the others save.
+test "no change in a tab that missed a save erases the plans that it didn't touch" {
+  tab = open_morning(1)
+  for minute in ["1", "2"] { tab.type("Bruno leaves at", minute) }
+  tab.click("Undo")
+  missed = `{"plans": {"lamb": {"bruno": {"departure": 1}, "pip": {"departure": 3}}}}`
+  tab.store(:local, "whistled-across-town", missed, is_heard: false)
+  (control, minute) = each(("Bruno leaves at", 4), ("Undo", 0), ("Redo", 2), ("Start over", 0))
+  if control == "Bruno leaves at" { tab.type(control, "{minute}") } else { tab.click(control) }
+  expect tab.texts(css(".times strong")) == ["7:0{minute}", "7:03"]
+  expect tab.is_disabled("Undo") and tab.is_disabled("Redo")
+  tab.reload()
+  expect tab.texts(css(".times strong")) == ["7:0{minute}", "7:03"]
+}
+
+test "work on another morning in another tab leaves this one playing, with its Undo" {
+  (tab, other) = (open_morning(1), open_morning(3))
+  tab.type("Pip leaves at", "3")
+  tab.click("Play the morning")
+  other.type("Pip leaves at", "1")
+  expect tab.is_visible("Pause") and tab.is_enabled("Undo")
 }
 
 test "muting in another tab silences this one's song" {
