@@ -11,8 +11,8 @@ The page synthesizes all of its sound.
 - **Wind the clock** to see where everyone will be, and **play the morning** to hear what happens.
 - **Press a tune in the family tree** to hear it again. The tree marks where the melody went astray.
 
-The browser keeps your plans and the mornings that you've solved. If two tabs change the same
-morning, the later change wins.
+The browser keeps your plans and the mornings that you've solved. Tabs share them, and when one
+changes a morning, another that has it open follows, and forgets its steps to undo.
 
 It's written in Stet, whose pages are experimental, and has only been tried in Chromium.
 

@@ -70,8 +70,7 @@ pub fn settle() {
   changed = @draft.take() else return
   if changed == @settled { return }
   @history.record(@settled)
-  @settled = changed
-  progress.save(@settled)
+  keep(changed)
 }
 
 pub fn drop_draft() {
@@ -85,22 +84,38 @@ fn abandon_drag() {
 
 pub fn start_over() {
   @history.record(@settled)
-  @settled = Schedule(@puzzle)
-  show_settled()
+  switch_to(Schedule(@puzzle))
 }
 
 pub fn undo_change() {
-  if @history.undo(edit @settled) { show_settled() }
+  var earlier = copy @settled
+  if @history.undo(edit earlier) { switch_to(earlier) }
 }
 
 pub fn redo_change() {
-  if @history.redo(edit @settled) { show_settled() }
+  var later = copy @settled
+  if @history.redo(edit later) { switch_to(later) }
 }
 
-fn show_settled() {
+fn switch_to(plans: Schedule) {
   abandon_drag()
   morning.interrupt()
-  progress.save(@settled)
+  keep(plans)
+}
+
+fn keep(plans: Schedule) {
+  before = replace(edit @settled, plans)
+  progress.save(before, plans)
+}
+
+// Takes up another tab's changes to this morning. Undo would erase them, so it starts afresh.
+pub fn catch_up() {
+  saved = progress.load(@puzzle)
+  if saved == @settled { return }
+  abandon_drag()
+  morning.interrupt()
+  @history.clear()
+  @settled = saved
 }
 
 pub fn has_heard(member: Member) -> Bool { member.person == :bruno or @heard.has(member.lineage) }

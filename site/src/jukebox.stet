@@ -38,9 +38,11 @@ pub fn stop() {
   @position = none
 }
 
-pub fn toggle_mute() {
-  progress.set_muted(not progress.is_muted)
-  Speaker.hush()
+pub fn toggle_mute() { progress.set_muted(not progress.is_muted) }
+
+// Whichever tab did the muting, the sound stops, and the notes go on lighting up.
+pub fn catch_up() {
+  if progress.is_muted { Speaker.hush() }
 }
 
 action follow(source: Source, notes: Tune) {

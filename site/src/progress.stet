@@ -1,6 +1,8 @@
 // What the browser keeps between visits.
 import json { Json }
 import storage
+import ./game
+import ./jukebox
 import ./rules/errand { Plan }
 import ./rules/puzzle { Puzzle }
 import ./rules/puzzles
@@ -16,27 +18,42 @@ data Progress {
 
 Progress is Json
 
-live saved = storage.slot("whistled-across-town", Progress {})
+live saved = storage.slot("whistled-across-town", Progress {}, on.outside_change: catch_up())
+
+fn catch_up() {
+  game.catch_up()
+  jukebox.catch_up()
+}
+
+// A tab that was frozen may only learn what the others have saved when it saves something itself.
+fn change(make_change: pure fn(edit Progress)) {
+  @saved.change(make_change)
+  catch_up()
+}
 
 pub live is_muted = @saved.value.is_muted
 
-pub fn set_muted(muted: Bool) { @saved.change(it => it.is_muted = muted) }
+pub fn set_muted(muted: Bool) { change(it => it.is_muted = muted) }
 
 pub fn last_opened_index() -> Int {
   puzzles.all.find_where(puzzle => puzzle.id == @saved.value.last_opened) else 0
 }
 
-pub fn note_opened(puzzle: Puzzle) { @saved.change(it => it.last_opened = puzzle.id) }
+pub fn note_opened(puzzle: Puzzle) { change(it => it.last_opened = puzzle.id) }
 
 pub fn is_solved(puzzle: Puzzle) -> Bool { @saved.value.solved.has(puzzle.id) }
 
 pub fn note_solved(puzzle: Puzzle) {
-  @saved.change(it => if not it.solved.has(puzzle.id) { it.solved.push(puzzle.id) })
+  change(it => if not it.solved.has(puzzle.id) { it.solved.push(puzzle.id) })
 }
 
-pub fn save(schedule: Schedule) {
-  plans = Map.of(schedule.entries, entry => ("{entry.resident.person.name}", entry.plan))
-  @saved.change(it => it.plans[schedule.puzzle.id] = plans)
+// Saves only the plans that changed, since another tab may have newer ones for everyone else.
+pub fn save(before: Schedule, after: Schedule) {
+  changed = after.entries.filter(entry => not before.entries.has(entry))
+  change(it => {
+    edit plans = it.plans.get_or_insert(after.puzzle.id, Map())
+    for entry in changed { plans[entry.resident.person.name] = entry.plan }
+  })
 }
 
 // A saved plan that can't be walked, as after a change to its map, is left out.

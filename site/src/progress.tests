@@ -1,3 +1,4 @@
+import random
 import test_tabs { css, open_blank_tab, open_tab }
 import ./player { Silent, click_tile, open_morning, play_through, skip_through, times }
 import ./sound/speaker { Speaker }
@@ -28,26 +29,25 @@ test "if two tabs change the same morning, both changes are kept" {
   expect tab.texts(css(".times strong")) == ["7:02", "7:03"]
 }
 
-type Departure = Int where 0 <= it <= 5
-type Step = move_bruno(Departure) | move_pip(Departure) | undo | start_over | listen
-type Turns = List<(Bool, Step)> where 3 <= it.size <= 8
+type Step = move_bruno | move_pip | undo | start_over | listen
 
 // The model has one pair of departures for both tabs. Only the tab that last changed them can undo,
 // and only as far back as the other's last change.
-test "two tabs that take turns show the same plans, and neither undoes the other's" (turns: Turns) {
+test "two tabs that take turns show the same plans, and neither undoes the other's" {
   set_time_limit(3m)
   tabs = [open_tab("/"), open_tab("/")]
   var departures = (0, 0), earlier = List<(Int, Int)>(), last_writer = 0
-  for (is_second, step) in turns {
-    writer = if is_second { 1 } else { 0 }
+  var dice = random.new(each(1, 2))
+  for _ in 0..40 {
+    (writer, step, minute) = (dice.below(2), Step.all[dice.below(Step.all.size)], dice.below(6))
     tab = tabs[writer]
     var changed = departures
     match step {
-      :move_bruno(minute) => {
+      :move_bruno => {
         tab.type("Bruno leaves at", "{minute}")
         changed.0 = minute
       }
-      :move_pip(minute) => {
+      :move_pip => {
         tab.type("Pip leaves at", "{minute}")
         changed.1 = minute
       }
@@ -88,6 +88,15 @@ test "no change in a tab that missed a save erases the plans that it didn't touc
   expect tab.is_disabled("Undo") and tab.is_disabled("Redo")
   tab.reload()
   expect tab.texts(css(".times strong")) == ["7:0{minute}", "7:03"]
+}
+
+test "a win in a tab that missed a save counts, and leaves the newer plans alone" {
+  tab = open_morning(1)
+  tab.type("Pip leaves at", "3")
+  missed = `{"plans": {"lamb": {"pip": {"departure": 1}}}}`
+  tab.store(:local, "whistled-across-town", missed, is_heard: false)
+  play_through(tab)
+  expect tab.count(css(".solved")) == 1 and times(tab, :pip) == "7:01 to 7:11"
 }
 
 test "work on another morning in another tab leaves this one playing, with its Undo" {
@@ -152,6 +161,19 @@ test "the game can be played when nothing can be saved" {
   tab.type("Pip leaves at", "3")
   skip_through(tab)
   expect tab.is_visible("Mary Had a Little Lamb") and Speaker.play.calls.is_empty()
+}
+
+test "plans that can't be saved stay on the page, and are saved once there's room" {
+  tab = open_morning(1)
+  tab.type("Bruno leaves at", "1")
+  tab.set_storage_full(true)
+  tab.type("Pip leaves at", "3")
+  tab.type("Bruno leaves at", "2")
+  expect tab.texts(css(".times strong")) == ["7:02", "7:03"]
+  tab.set_storage_full(false)
+  tab.click("Undo")
+  tab.reload()
+  expect tab.texts(css(".times strong")) == ["7:01", "7:03"]
 }
 
 test "muting silences the page until it's undone, and the morning plays on" {
