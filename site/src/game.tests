@@ -66,3 +66,14 @@ test "a bar stays where an interrupted touch left it, through later changes and 
   tab.reload()
   expect times(tab, :bruno) == "7:04 to 7:10"
 }
+
+test "two fingers can slide two bars at once" {
+  tab = open_morning(1)
+  minute_width = tab.bounding_box("Bruno leaves at").width / 16.0
+  tab.finger_down("Bruno leaves at", 3.5 * minute_width, 10.0)
+  tab.finger_move("Bruno leaves at", 7.5 * minute_width, 10.0)
+  tab.finger_down("Pip leaves at", 5.5 * minute_width, 10.0, finger: 2)
+  tab.finger_move("Pip leaves at", 8.5 * minute_width, 10.0, finger: 2)
+  for finger in [1, 2] { tab.finger_up(finger: finger) }
+  expect tab.texts(css(".times strong")) == ["7:04", "7:03"]
+}
