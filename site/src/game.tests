@@ -1,4 +1,4 @@
-import test_tabs { css }
+import test_tabs { BrowserTab, css, open_tab }
 import ./player { click_tile, open_morning, point, skip_through, times }
 
 with test_tabs
@@ -76,4 +76,39 @@ test "two fingers can slide two bars at once" {
   tab.finger_move("Pip leaves at", 8.5 * minute_width, 10.0, finger: 2)
   for finger in [1, 2] { tab.finger_up(finger: finger) }
   expect tab.texts(css(".times strong")) == ["7:04", "7:03"]
+}
+
+type Control = brunos_bar | pips_bar | town
+
+fn slide(tab: BrowserTab, control: Control, finger: Int) {
+  minute_width = tab.bounding_box("Bruno leaves at").width / 16.0
+  (target, from, to, y) = match control {
+    :brunos_bar => ("Bruno leaves at", 3.5 * minute_width, 5.5 * minute_width, 10.0)
+    :pips_bar => ("Pip leaves at", 5.5 * minute_width, 8.5 * minute_width, 10.0)
+    :town => (css("#town"), 270.0, 330.0, 230.0)
+  }
+
+  tab.finger_down(target, from, y, finger: finger)
+  tab.finger_move(target, to, y, finger: finger)
+}
+
+// A drag on the map is abandoned by a second finger, wherever that lands, or by an interruption.
+test "whatever two fingers hold and however they end, each bar stays where it was slid" {
+  set_time_limit(2m)
+  (first, second) = (each(Control.all), each(Control.all))
+  if first == second { return }
+  tab = open_tab("/")
+  slide(tab, first, 1)
+  slide(tab, second, 2)
+  (lifted, is_interrupted) = each((1, false), (2, false), (1, true), (2, true))
+  tab.finger_up(finger: lifted)
+  if is_interrupted { tab.cancel_touch() } else { tab.finger_up(finger: 3 - lifted) }
+
+  expect tab.count(css(".stop"))
+    == if second == :town and (lifted == 2 or not is_interrupted) { 1 } else { 0 }
+  tab.reload()
+  expect tab.texts(css(".times strong")) == [
+    if [first, second].has(:brunos_bar) { "7:02" } else { "7:00" },
+    if [first, second].has(:pips_bar) { "7:03" } else { "7:00" },
+  ]
 }
