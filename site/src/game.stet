@@ -14,7 +14,7 @@ pub var puzzle_index = progress.last_opened_index()
 var settled = progress.load(puzzles.all[@puzzle_index])
 var history = undo.History<Schedule>.new(max_steps: 200)
 
-// What the plans will be if the drag that's under way is finished.
+// What the plans will be if the drags that are under way are finished.
 var draft: Schedule? = none
 
 // The person whose walk the map changes.
@@ -53,13 +53,19 @@ pub fn open(index: Int) {
 pub fn select(person: Person) { @selected = person }
 
 pub fn try_departure(person: Person, departure: Int) {
+  steering.put_back()
   select(person)
   try_out(person, Plan { ..@selected_entry.plan, departure })
 }
 
+// If a stop has been picked up since, the slide is kept already, and the draft is that stop's.
+pub fn finish_slide() {
+  if not steering.is_holding_stop { settle() }
+}
+
 // Shows a plan without keeping it yet. Fails with the Refusal if it can't be walked.
 pub fn try_out(person: Person, plan: Plan) {
-  var changed = @settled
+  var changed = @schedule
   changed.set_plan(person, plan)
   @draft = changed
   morning.interrupt()

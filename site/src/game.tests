@@ -92,7 +92,7 @@ fn slide(tab: BrowserTab, control: Control, finger: Int) {
   tab.finger_move(target, to, y, finger: finger)
 }
 
-// A drag on the map is abandoned by a second finger, wherever that lands, or by an interruption.
+// A drag on the map is abandoned if a bar is slid meanwhile, or if it's interrupted.
 test "whatever two fingers hold and however they end, each bar stays where it was slid" {
   set_time_limit(2m)
   (first, second) = (each(Control.all), each(Control.all))

@@ -10,6 +10,8 @@ data Drag { pointer_id: Int, grip: Grip, has_moved: Bool = false, refusal: Refus
 
 var drag: Drag? = none
 
+pub live is_holding_stop = @drag is not none
+
 // The tile that the pointer is over, or that the arrow keys have reached.
 pub var cursor: Spot? = none
 
@@ -20,6 +22,8 @@ pub fn press(pointer_id: Int, spot: Spot) {
     return
   }
 
+  // Another finger may be on a bar, whose slide mustn't be abandoned along with this drag.
+  game.settle()
   @cursor = spot
   grip = Grip.at(game.schedule, game.selected, spot) else {
     select_owner(spot)
@@ -52,6 +56,11 @@ pub fn release(pointer_id: Int) {
 
 pub fn cancel() {
   @cursor = none
+  put_back()
+}
+
+// Abandons the drag of a stop, if there is one.
+pub fn put_back() {
   if @drag.take() is not none { game.drop_draft() }
 }
 

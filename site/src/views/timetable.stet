@@ -88,8 +88,8 @@ view Departure(entry: Entry) {
       value={@outing.departure}
       on.pointerdown={game.select(@person)}
       on.input={game.try_departure(@person, value)}
-      on.change={game.settle()}
-      on.pointercancel={game.settle()}
+      on.change={game.finish_slide()}
+      on.pointercancel={game.finish_slide()}
     />
     <span class="now" style.--at={morning.minute}></span>
     if game.family.member(@person) is some(member) and member.teacher() is some(teacher) {
