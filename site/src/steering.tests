@@ -1,6 +1,6 @@
 // In the first morning, Bruno walks from (1, 1) to (5, 3), which takes six of the 15 minutes.
 import test_tabs { BrowserTab, css }
-import ./player { click_tile, open_morning, point, times }
+import ./player { choose, click_tile, open_morning, point, times }
 
 with test_tabs
 
@@ -120,4 +120,12 @@ test "the keys add and remove a stop, and the cursor stays on the map" {
   expect tab.attribute(css(".stop"), "transform") == "translate(150.0 90.0)"
   tab.press("enter")
   expect flags(tab) == 0
+}
+
+test "the keys can send someone down a street and back to a tile that they've passed" {
+  tab = open_morning(1)
+  choose(tab, :pip)
+  tab.focus(css("#town"))
+  for key in "right right right enter right space left left left space".words() { tab.press(key) }
+  expect tab.texts(css(".minute"))[..5] == ["0", "1,5", "2,4,6", "3,7", "8"]
 }
