@@ -1,5 +1,6 @@
 // In the first morning, Bruno walks from (1, 1) to (5, 3), which takes six of the 15 minutes.
-import test_tabs { BrowserTab, css }
+import random
+import test_tabs { BrowserTab, css, open_tab }
 import ./player { choose, click_tile, open_morning, point, times }
 
 with test_tabs
@@ -128,4 +129,39 @@ test "the keys can send someone down a street and back to a tile that they've pa
   tab.focus(css("#town"))
   for key in "right right right enter right space left left left space".words() { tab.press(key) }
   expect tab.texts(css(".minute"))[..5] == ["0", "1,5", "2,4,6", "3,7", "8"]
+}
+
+const arrows = [("right", 1, 0), ("left", -1, 0), ("down", 0, 1), ("up", 0, -1)]
+
+test "the keys make the same plans as the pointer does, over any clicks and drags" {
+  set_time_limit(3m)
+  (by_pointer, by_keys) = (open_tab("/"), open_tab("/", browser: "keyboard"))
+  var dice = random.new(each(1, 2))
+  for _ in 0..15 {
+    var x = 1 + dice.below(7), y = [1, 3][dice.below(2)]
+    start_drag(by_pointer, [(x, y)])
+
+    // After Escape, the cursor starts again from Bruno's doorstep.
+    for key in ["escape", "left", "up"] { by_keys.press_in(css("#town"), key) }
+    for _ in 0..x { by_keys.press("right") }
+    for _ in 0..y { by_keys.press("down") }
+    by_keys.press("space")
+
+    for _ in 0..dice.below(5) {
+      (key, right, down) = arrows[dice.below(4)]
+      (x, y) = ((x + right).clamp(0, 11), (y + down).clamp(0, 6))
+      point(by_pointer, x, y)
+      by_keys.press(key)
+    }
+
+    ending = ["space", "space", "enter", "escape"][dice.below(4)]
+    if ending == "escape" { by_pointer.press(ending) }
+    by_pointer.pointer_up()
+    by_keys.press(ending)
+    expect by_keys.texts(css(".minute")) == by_pointer.texts(css(".minute"))
+    expect by_keys.stored(:local, "whistled-across-town")
+      == by_pointer.stored(:local, "whistled-across-town")
+  }
+
+  expect flags(by_keys) > 1
 }
