@@ -7,7 +7,7 @@ The page synthesizes all of its sound.
 
 - **Slide someone's bar** to change when they leave home.
 - **Choose someone and click a street** to send them by it. Drag a flag to move that stop, or click
-  it to remove it. The arrow keys and Enter add and remove stops too.
+  it to remove it. The arrow keys and Enter add and remove stops too, and Space picks one up to move it.
 - **Wind the clock** to see where everyone will be, and **play the morning** to hear what happens.
 - **Press a tune in the family tree** to hear it again. The tree marks where the melody went astray.
 

@@ -6,6 +6,7 @@ import ./rules/family { Member }
 import ./rules/person { Person }
 import ./rules/town
 import ./rules/tune { Tune }
+import ./steering
 
 const ms_per_minute = 420.0
 
@@ -31,6 +32,8 @@ pub fn play_or_pause() {
     return
   }
 
+  // A stop that's still held isn't saved, so a win that relied on it could be lost.
+  steering.put_back()
   jukebox.stop()
   if @phase == :planning { wind_to(0) }
   @phase = :playing

@@ -5,19 +5,24 @@ import ./rules/errand { Refusal }
 import ./rules/grip { Grip }
 import ./rules/town { Spot, all_spots }
 
-// `refusal` is why the stop couldn't follow the pointer to the last street that it was over.
-data Drag { pointer_id: Int, grip: Grip, has_moved: Bool = false, refusal: Refusal? = none }
+pub type Hand = pointer(id: Int) | keys
+
+// `refusal` is why the stop couldn't follow the cursor to the last street that it was over.
+data Drag { hand: Hand, grip: Grip, has_moved: Bool = false, refusal: Refusal? = none }
 
 var drag: Drag? = none
 
 pub live is_holding_stop = @drag is not none
+pub live is_held_by_keys = @drag?.hand == :keys
 
 // The tile that the pointer is over, or that the arrow keys have reached.
 pub var cursor: Spot? = none
 
-pub fn press(pointer_id: Int, spot: Spot) {
+fn is_held_by_other(hand: Hand) -> Bool { @drag is some(held) and held.hand != hand }
+
+pub fn press(hand: Hand, spot: Spot) {
   // A second finger means a pinch, and not a change to the walk.
-  if @drag is some(held) and held.pointer_id != pointer_id {
+  if is_held_by_other(hand) {
     cancel()
     return
   }
@@ -30,25 +35,25 @@ pub fn press(pointer_id: Int, spot: Spot) {
     return
   }
 
-  @drag = Drag { pointer_id, grip }
+  @drag = Drag { hand, grip }
 }
 
-pub fn move(pointer_id: Int, spot: Spot) {
-  if @cursor == spot { return }
+pub fn move(hand: Hand, spot: Spot) {
+  if @cursor == spot or is_held_by_other(hand) { return }
   @cursor = spot
   held = @drag else return
 
   // A finger that slips off the edge of a street has still only tapped it.
-  if held.pointer_id != pointer_id or not game.puzzle.setting.town.is_street(spot) { return }
+  if not game.puzzle.setting.town.is_street(spot) { return }
   @drag = Drag { ..held, has_moved: true, refusal: none }
   game.try_out(held.grip.person, held.grip.dropped_at(spot)) catch refusal {
     @drag = Drag { ..held, has_moved: true, refusal }
   }
 }
 
-pub fn release(pointer_id: Int) {
+pub fn release(hand: Hand) {
   held = @drag else return
-  if held.pointer_id != pointer_id { return }
+  if held.hand != hand { return }
   @drag = none
   if held.has_moved { game.settle() } else { click(held.grip) }
   if held.refusal is some(refusal) { explain(refusal, held.grip.person.title) }
@@ -64,20 +69,23 @@ pub fn put_back() {
   if @drag.take() is not none { game.drop_draft() }
 }
 
-pub fn leave() { @cursor = none }
+pub fn leave() {
+  if not @is_held_by_keys { @cursor = none }
+}
 
 pub fn nudge_cursor(right: Int, down: Int) {
   next = (@cursor else game.selected_entry.resident.home.doorstep()).moved(right, down)
-  if all_spots.has(next) { @cursor = next }
+  if all_spots.has(next) { move(:keys, next) }
+}
+
+pub fn pick_up_or_put_down() {
+  spot = @cursor else return
+  if @is_held_by_keys { release(:keys) } else { press(:keys, spot) }
 }
 
 pub fn click_cursor() {
-  spot = @cursor else return
-  if Grip.at(game.schedule, game.selected, spot) is some(grip) {
-    click(grip)
-  } else {
-    select_owner(spot)
-  }
+  pick_up_or_put_down()
+  release(:keys)
 }
 
 fn click(grip: Grip) {

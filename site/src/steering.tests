@@ -165,3 +165,26 @@ test "the keys make the same plans as the pointer does, over any clicks and drag
 
   expect flags(by_keys) > 1
 }
+
+test "a stop that the keys hold ignores the pointer, and is put back on leaving or playing" {
+  tab = open_morning(1)
+  for key in ["right", "space"] { tab.press_in(css("#town"), key) }
+  expect tab.is_visible("Space puts the stop down, and Escape puts it back.")
+  point(tab, 7, 3)
+  tab.hover("Play the morning")
+  tab.press("right")
+  expect tab.attribute(css(".stop"), "transform") == "translate(210.0 90.0)"
+  tab.press(each("tab", "p"))
+  expect flags(tab) == 0 and tab.is_disabled("Undo")
+}
+
+test "a key that's held down on the map acts once" {
+  tab = open_morning(1)
+  tab.press_in(css("#town"), "right")
+  key = each("enter", "space")
+  tab.key_down(key)
+  tab.key_repeat(key)
+  tab.key_up(key)
+  if key == "space" { tab.press(key) }
+  expect flags(tab) == 1
+}

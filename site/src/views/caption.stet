@@ -12,7 +12,9 @@ pub view Caption() {
   live remark = steering.cursor.map(describe) else ""
 
   <p class="caption" aria-live="polite">
-    if morning.latest is some(member) and (morning.phase == :playing or @remark.is_empty()) {
+    if steering.is_held_by_keys {
+      "Space puts the stop down, and Escape puts it back. {@remark}"
+    } else if morning.latest is some(member) and (morning.phase == :playing or @remark.is_empty()) {
       {narration(member)}
     } else if not @remark.is_empty() {
       {@remark}

@@ -6,6 +6,7 @@ import ../commands
 import ../rules/person { Person }
 import ./figures { Portrait }
 import ./tool { Tool }
+import ./town_map { key_guide }
 
 pub view Primer() {
   <ol class="primer">
@@ -31,7 +32,7 @@ pub view HelpButton() {
       </header>
       <Rules/>
       <h3>"Keys"</h3>
-      <p>"On the map, the arrow keys move a cursor, and Enter adds or removes a stop."</p>
+      <p>{key_guide}</p>
       <shortcuts.Sheet commands={commands.all}/>
     </dialog.Dialog>
   }

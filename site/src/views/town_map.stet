@@ -10,17 +10,20 @@ import ./scenery { Scenery }
 import ./townsfolk { Townsfolk }
 import ./walks { Stops, Walks }
 
+pub const key_guide = "The arrow keys move a cursor on the map, and Enter adds or removes a stop. "
+  + "Space picks a stop up, and puts it down again."
+
 pub view TownMap() {
   <svg
     id="town"
     viewBox="0 0 {geometry.width} {geometry.height}"
     role="application"
     aria-label="The town"
-    aria-description="The arrow keys move a cursor, and Enter adds or removes a stop."
+    aria-description={key_guide}
     tabindex="0"
-    on.pointerdown={if event.button == 0 { steering.press(event.id, spot_under(event)) }}
-    on.pointermove={steering.move(event.id, spot_under(event))}
-    on.pointerup={steering.release(event.id)}
+    on.pointerdown={if event.button == 0 { steering.press(:pointer(event.id), spot_under(event)) }}
+    on.pointermove={steering.move(:pointer(event.id), spot_under(event))}
+    on.pointerup={steering.release(:pointer(event.id))}
     on.pointercancel={steering.cancel()}
     on.pointerleave={steering.leave()}
     on.blur={steering.cancel()}
@@ -55,7 +58,8 @@ fn press_key(event: KeyEvent) {
     "ArrowRight" => steering.nudge_cursor(1, 0)
     "ArrowUp" => steering.nudge_cursor(0, -1)
     "ArrowDown" => steering.nudge_cursor(0, 1)
-    "Enter" | " " => steering.click_cursor()
+    "Enter" => if not event.repeat { steering.click_cursor() }
+    " " => if not event.repeat { steering.pick_up_or_put_down() }
     "Escape" => steering.cancel()
     else => return
   }
