@@ -69,6 +69,11 @@ always ends or never panics, and no claim says what a view draws.
 - **Changing a plan** (`Schedule.set_plan`). A walker gets the stops that were asked for and the
   nearest departure that fits, and nobody else is changed. A plan is refused only if no walk at all
   could visit its stops in time, and then nothing changes. The reason that's given is only tested.
+- **Adding, moving or removing a stop** (`Grip`). The plan that's asked for keeps the departure and
+  the other stops, in their order. Which turn the stop itself takes is only tested, and so is
+  finding the person's plan.
+- **The tree's branches** (`Family.pupils`). Under each person are all who learned from them, and
+  nobody else. Their order, and that each is there once, are only tested.
 - **Where it went astray** (diagnosis.stet). The game knows every line of people that would make the
   melody, and no others. The culprit is the first person to leave all of those lines. Viola's tune
   has a culprit if, and only if, it's wrong, so the verdict always has someone to name. That the

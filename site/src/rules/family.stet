@@ -79,6 +79,10 @@ pub fn Family.line_to_window(self) -> Lineage { @member(:viola)?.lineage else []
 // Those who learned from this person. The one whose tune goes on to Viola is first, so that her
 // line runs straight along the top of the tree, and the rest are in the order that they learned.
 pub fn Family.pupils(self, teacher: Person) -> List<Member> {
+  claim every member: Member {
+    result.has(member) == (@members.has(member) and is_taught_by(member, teacher))
+  }
+
   to_window = @line_to_window()
   @members
     .filter(member => member.teacher() == teacher)
@@ -86,6 +90,10 @@ pub fn Family.pupils(self, teacher: Person) -> List<Member> {
 }
 
 // The rest of this file states the rules for the prover, and never runs.
+
+spec fn is_taught_by(member: Member, teacher: Person) -> Bool {
+  member.lineage.size >= 2 and member.lineage[member.lineage.size - 2] == teacher
+}
 
 // They're in the order of `Person`'s list, so nobody is there twice.
 pub spec fn is_in_order(members: [Member]) -> Bool {
