@@ -21,6 +21,16 @@ It's written in Stet, whose pages are experimental, and has only been tried in C
     stet test --thorough --scripts    # runs the tests, some of them in Chromium
     stet release                      # writes the site to site/dist
 
+## Questions for the owner
+
+1. **Should "on course" take the map into account?** It goes by habits alone (rule 8), so in
+   mornings 5, 7 and 9 it's said of some tunes that no plan can win with. In the fifth, if the tune
+   goes from Bruno to Coco to Sam, the tree approves of Coco and blames Sam. Yet Sam has to hear
+   Coco, and the only remedy is for Wanda to teach her. The alternative is to count only the lines
+   that can be walked, which would also give more of each answer away.
+2. **Should each bar have a row to itself on a phone?** It's beside the name, which keeps the list
+   short. But on a screen 360 pixels wide, the ninth morning's minutes are then 5 pixels each.
+
 ## The rules
 
 The first three are from SPEC.md.
@@ -59,9 +69,10 @@ always ends or never panics, and no claim says what a view draws.
   habit applied once, and its lineage is their teacher's with their own name added. What each of the
   nine habits does is proved for every pitch and length. Who has which habit is only tested.
 - **Winning** (`Member.wins` and `is_match`). A tune wins if, and only if, it's Viola's and has the
-  same number of notes as the melody, with the same pitches and lengths. No handler marks a morning
-  as solved unless the page counts it as won (`celebrate`). That the page judges the right tune
-  against the right melody is only tested.
+  same number of notes as the melody, with the same pitches and lengths. `note_solved` is only
+  called when the page counts the morning as won. That the page judges the right tune against the
+  right melody, and marks the right morning, is only tested. No claim stops other code in
+  progress.stet from changing the list of solved mornings.
 - **Walks** (`Schedule`). Every errand's walk goes from its own doorstep to its shop's, a street
   tile at a time, within the morning. It visits its stops in order, by the shortest ways, and
   chooses between equal ones as rule 9 says. Viola and Coco are at home all morning, and nobody is
@@ -74,10 +85,11 @@ always ends or never panics, and no claim says what a view draws.
   finding the person's plan.
 - **The tree's branches** (`Family.pupils`). Under each person are all who learned from them, and
   nobody else. Their order, and that each is there once, are only tested.
-- **Where it went astray** (diagnosis.stet). The game knows every line of people that would make the
-  melody, and no others. The culprit is the first person to leave all of those lines. Viola's tune
-  has a culprit if, and only if, it's wrong, so the verdict always has someone to name. That the
-  page pairs a morning's lines with the same morning's plans is only tested.
+- **Where it went astray** (diagnosis.stet). The game knows every line of people whose habits would
+  make the melody, whether or not they can meet, and no others. The culprit is the first person to
+  leave all of those lines. Viola's tune has a culprit if, and only if, it's wrong, so the verdict
+  always has someone to name. That the page pairs a morning's lines with the same morning's plans is
+  only tested.
 
 A map doesn't build unless it has Bruno and Viola, and a shop for everyone but Viola and Coco.
 
@@ -92,8 +104,10 @@ A map doesn't build unless it has Bruno and Viola, and a shop for everyone but V
   by the line that its hint gives, and that none is won to begin with.
 - That winning plans which a player has already saved still win (site/src/golden).
 - The page: the times, walks, tunes and verdicts that it shows, placing and dragging stops, pausing,
-  undo, saving, two tabs, and fitting a phone. After each event of each page test, the plans have to
-  be the open morning's, and the tune that's narrated has to be one that they lead to.
+  undo, saving, and fitting a phone. Two tabs or two fingers keep each other's changes, and the keys
+  make the same plans as the pointer. After each event of each page test, the plans have to be the
+  open morning's saved ones, apart from a drag that's under way, and the tune that's narrated has to
+  be one that they lead to.
 - The sound. test/sound.mjs presses the built page's buttons in Chromium, and measures what comes
   out. All ten voices sound the notes that the tree shows, beat by beat, within 30 cents for a
   whistle and 5 for the piano. No song is silent or clips, and one song's melody is checked too.
