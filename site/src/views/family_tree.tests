@@ -1,5 +1,6 @@
 import test_tabs { BrowserTab, becomes_true, css }
-import ../player { Silent, hertz, open_morning, skip_through }
+import ../player { Silent, arrange, hertz, open_morning, skip_through }
+import ../rules/solutions { Move, move }
 import ../sound/speaker { Speaker }
 
 with test_tabs, Speaker = Silent {}
@@ -8,6 +9,18 @@ fn verdict_in(tab: BrowserTab) -> Text { tab.texts(css(".verdict"))[0] }
 
 fn pupils_of(tab: BrowserTab, name: Str) -> List<Text> {
   tab.texts(css("[aria-label='Learned from {name}'] > li > .tune-card .name"))
+}
+
+fn played(number: Int, moves: [Move]) -> BrowserTab {
+  tab = open_morning(number)
+  arrange(tab, moves)
+  skip_through(tab)
+  tab
+}
+
+fn cards_in(tab: BrowserTab) -> List<Text> {
+  (names, labels) = (tab.texts(css(".tree button .name")), tab.texts(css(".tree button .standing")))
+  List.filled_by(names.size, i => "{names[i]} {labels[i]}")
 }
 
 test "the branches follow the plans, and each tune is shown once it has been heard" {
@@ -65,6 +78,70 @@ test "a tune that skips someone isn't finished, and its wrong notes are picked o
   expect tab.texts(css(".tree .note.wrong")) == ["D", "C", "C", "D"]
   expect verdict_in(tab)
     == "It reached Viola with 4 wrong pitches. "
+      + "It was on course, but needed to pass through someone else first."
+}
+
+test "a tune that could be mended, but never brought to Viola, has no way through" {
+  tab = played(5, [move(:bruno, 0, [(7, 2)]), move(:sam, 0, [(6, 4)])])
+  expect cards_in(tab) == [
+    "Bruno 7:00 On course",
+    "Coco 7:07 No way through",
+    "Sam 7:08 Already astray",
+    "Viola 7:13 Already astray",
+    "Flora 7:04 Went astray here",
+    "Wanda 7:04 On course",
+  ]
+  expect verdict_in(tab)
+    == "It reached Viola with 7 wrong pitches and 3 wrong lengths. It went astray with Coco. "
+      + "Others could mend it, but no walks would get it to Viola in time."
+}
+
+test "the same people are on course in an order that can be walked" {
+  tab = played(5, [move(:bruno, 0, [(10, 1)]), move(:wanda, 3, [(7, 2)]), move(:sam, 0, [(6, 4)])])
+  expect cards_in(tab)[..5] == [
+    "Bruno 7:00 On course",
+    "Wanda 7:06 On course",
+    "Coco 7:07 On course",
+    "Sam 7:08 On course",
+    "Viola 7:13 Just right",
+  ]
+  expect tab.count(css("[role=tab]:nth-of-type(5) .solved")) == 1
+}
+
+test "a tune with no way through is blamed, and not Viola for hearing it unfinished" {
+  tab = played(7, [move(:bruno, 0, [(5, 1)]), move(:zara, 2, [])])
+  expect cards_in(tab)[1..5] == [
+    "Zara 7:04 On course",
+    "Otto 7:08 No way through",
+    "Viola 7:10 Already astray",
+    "Wanda 7:05 On course",
+  ]
+  expect verdict_in(tab)
+    == "It reached Viola with 6 wrong pitches. It went astray with Otto. "
+      + "Others could mend it, but no walks would get it to Viola in time."
+}
+
+test "one tree tells a fault of the map from a fault of the music" {
+  tab = played(9, [move(:otto, 4, [])])
+  expect cards_in(tab)[1..7] == [
+    "Wanda 7:03 On course",
+    "Otto 7:06 No way through",
+    "Viola 7:14 Already astray",
+    "Lena 7:05 On course",
+    "Coco 7:05 On course",
+    "Flora 7:07 Went astray here",
+  ]
+  expect verdict_in(tab)
+    == "It reached Viola with 6 wrong pitches. It went astray with Otto. "
+      + "Others could mend it, but no walks would get it to Viola in time."
+}
+
+test "a tune is on course however late it's learned, since the present plans don't count" {
+  tab = played(9, [move(:bruno, 6, []), move(:otto, 0, [(0, 5)])])
+  expect cards_in(tab)[1..3] == ["Otto 7:06 On course", "Viola 7:16 Not finished"]
+  expect pupils_of(tab, "Otto").has("Coco 7:10") and cards_in(tab).has("Coco 7:10 On course")
+  expect verdict_in(tab)
+    == "It reached Viola with 6 wrong pitches. "
       + "It was on course, but needed to pass through someone else first."
 }
 
