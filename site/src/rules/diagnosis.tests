@@ -1,3 +1,4 @@
+import ./every_plan { walkable_lines }
 import ./puzzles
 import ./town { Spot }
 import ./tune { parse }
@@ -16,7 +17,7 @@ test "the culprit is the first person after whom the melody can't be made" {
   expect recipes.culprit([:bruno, :otto, :flora, :viola]) is none
 }
 
-// Rule 8, word for word.
+// Whether some of those who haven't touched a tune could, by their habits, make it the melody.
 fn could_make(melody: [Note], notes: [Note], untouched: [Person]) -> Bool {
   notes == melody
     or untouched.any(
@@ -24,20 +25,36 @@ fn could_make(melody: [Note], notes: [Note], untouched: [Person]) -> Bool {
     )
 }
 
-// Checks this member, and everyone who could come after them. Returns how many lineages that was.
-fn check_from(morning: Puzzle, recipes: Recipes, member: Member, earlier_culprit: Person?) -> Int {
+fn makes_melody(morning: Puzzle, line: [Person]) -> Bool {
+  var notes = morning.first_tune
+  for hearer in line[1..] { notes = hearer.habit.apply(notes) }
+  notes == morning.song.opening
+}
+
+// Checks this member, and everyone who could come after them, against rule 8. `ways` are the lines
+// that make the melody and can be walked. Returns how many lineages it checked.
+fn check_from(
+  morning: Puzzle,
+  recipes: Recipes,
+  ways: [Lineage],
+  member: Member,
+  earlier_culprit: Person?,
+) -> Int {
   everyone = morning.setting.residents.map(it => it.person)
   hearers = everyone.filter(it => member.person != :viola and not member.lineage.has(it))
+  has_way = ways.any(way => way.starts_with(member.lineage))
   is_mendable = could_make(morning.song.opening, member.tune, hearers.filter(it => it != :viola))
-  culprit: Person? = if is_mendable { none } else { earlier_culprit else member.person }
+  culprit: Person? = if has_way { none } else { earlier_culprit else member.person }
   expect recipes.culprit(member.lineage) == culprit
-  expect recipes.standing(member)
-    == if is_mendable {
-      :on_course
-    } else if earlier_culprit is none {
-      :went_astray
+  expect recipes.standing(member).name
+    == if has_way {
+      "on_course"
+    } else if earlier_culprit is not none {
+      "already_astray"
+    } else if is_mendable {
+      "no_way_through"
     } else {
-      :already_astray
+      "went_astray"
     }
 
   1 + hearers.sum(next => {
@@ -48,7 +65,7 @@ fn check_from(morning: Puzzle, recipes: Recipes, member: Member, earlier_culprit
       lineage: member.lineage + [next],
     }
 
-    check_from(morning, recipes, pupil, culprit)
+    check_from(morning, recipes, ways, pupil, culprit)
   })
 }
 
@@ -62,7 +79,8 @@ test "every lineage of every morning is judged as the rule says" {
       lineage: [:bruno],
     }
 
-    check_from(morning, Recipes.of(morning), baker, none)
+    ways = walkable_lines(morning).filter(line => makes_melody(morning, line))
+    check_from(morning, Recipes.of(morning), ways, baker, none)
   })
 
   // One neighbor makes 2 lines, two make 5, three 16, four 65 and six 1,957. Each may go on to
