@@ -20,7 +20,7 @@ pub fn Spot.moved(self, right: Int, down: Int) -> Spot { Spot { x: @x + right, y
 pub fn Spot.doorstep(self) -> Spot { @moved(0, 1) }
 
 // Where two ways are equally short, this order decides between them.
-fn Spot.neighbors(self) -> List<Spot> {
+pub fn Spot.neighbors(self) -> List<Spot> {
   claim every i, next in result { @is_beside(next) and rank(self, next) == i }
   claim every next: Spot {
     if @is_beside(next) { result.has(next) }
@@ -94,6 +94,16 @@ pub fn Town.walk_on(self, edit path: List<Spot>, goal: Spot) -> Bool {
 
   proof best_steps_make_the_best_way(self, steps, path[start..], goal)
   true
+}
+
+// For each minute up to `deadline`, the tiles that can be reached from `from` by then, and that
+// leave time to get to `to`.
+pub fn Town.spots_between(self, from: Spot, to: Spot, deadline: Size) -> List<List<Spot>> {
+  (behind, ahead) = (@steps_to(from), @steps_to(to))
+  streets = behind.keys().filter(spot => ahead.has(spot))
+  List.filled_by(deadline + 1, minute => {
+    streets.filter(spot => behind[spot] <= minute and ahead[spot] <= deadline - minute)
+  })
 }
 
 // The rest of this file states the rules for the prover, and never runs.
