@@ -23,12 +23,7 @@ It's written in Stet, whose pages are experimental, and has only been tried in C
 
 ## Questions for the owner
 
-1. **Should "on course" take the map into account?** It goes by habits alone (rule 8), so in
-   mornings 5, 7 and 9 it's said of some tunes that no plan can win with. In the fifth, if the tune
-   goes from Bruno to Coco to Sam, the tree approves of Coco and blames Sam. Yet Sam has to hear
-   Coco, and the only remedy is for Wanda to teach her. The alternative is to count only the lines
-   that can be walked, which would also give more of each answer away.
-2. **Should each bar have a row to itself on a phone?** It's beside the name, which keeps the list
+1. **Should each bar have a row to itself on a phone?** It's beside the name, which keeps the list
    short. But on a screen 360 pixels wide, the ninth morning's minutes are then 5 pixels each.
 
 ## The rules
@@ -48,8 +43,15 @@ The brief left the rest open.
 7. Everyone with an errand has to run it, along the streets at a tile a minute, by the morning's
    end. They hear and whistle only while they're out. A walk that would end late leaves earlier, and
    one that's longer than the morning is refused. Viola and Coco the parrot stay put.
-8. A tune is "on course" while the habits of those who haven't touched it could still make the
-   melody. That doesn't promise that they can all meet in time, though a hint does.
+8. A tune is "On course" when its lineage begins some line that makes the melody and can be walked.
+   - A line of people from Bruno to Viola can be walked if some allowed plans bring each in turn
+     within earshot of the one before. Walkers must be outdoors to meet, and each meeting is at
+     least a minute after the last.
+   - That has two limits. It ignores whether somebody would hear another tune first, and it ignores
+     the player's present plans. So it doesn't promise a win, though a hint does.
+   - The culprit is the first person whose tune isn't on course. If their lineage begins lines that
+     make the melody, and none can be walked, their card says "No way through". On Viola's line, the
+     verdict then says that others could mend the tune, but that no walks would get it to her.
 9. A walk visits its stops in order, and takes the shortest way to each. Where equally short ways
    part, it prefers a step right, then left, then down, then up. That decides who meets whom, so
    changing it could spoil a saved winning plan.

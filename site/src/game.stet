@@ -10,6 +10,9 @@ import ./rules/puzzles
 import ./rules/schedule { Entry, Schedule }
 import ./steering
 
+// These are worked out as the page is built, so that opening a morning needs no search.
+const recipes_by_puzzle = puzzles.all.map(Recipes.of)
+
 pub var puzzle_index = progress.last_opened_index()
 var settled = progress.load(puzzles.all[@puzzle_index])
 var history = undo.History<Schedule>.new(max_steps: 200)
@@ -26,7 +29,7 @@ var heard = Set<Lineage>()
 pub live puzzle = puzzles.all[@puzzle_index]
 pub live schedule = @draft else @settled
 pub live family = Family.of(@schedule)
-pub live recipes = Recipes.of(@puzzle)
+pub live recipes = recipes_by_puzzle[@puzzle_index]
 pub live can_undo = @history.can_undo()
 pub live can_redo = @history.can_redo()
 pub live is_untouched = @settled.entries.all(entry => entry.plan == Plan {})

@@ -2,17 +2,21 @@
 import ./family { Family, Lineage, Member }
 import ./person { Person }
 import ./puzzle { Puzzle }
+import ./relay
 import ./schedule { Schedule }
 import ./tune { Mark, Note, Tune, compare, is_match }
 
 part proofs/diagnosis
 
-// A tune is on course while the people who haven't touched it could still, by their habits, turn it
-// into the melody. Whether they could all meet in time is left to the player.
-pub type Standing = on_course | went_astray | already_astray
+// A tune is on course while its lineage begins a line that makes the melody and can be walked. The
+// first that isn't has no way through if the map alone is the trouble, and otherwise went astray.
+pub type Standing = on_course | no_way_through | went_astray | already_astray
 
-// Every lineage that would bring Viola her melody.
-pub data Recipes { lineages: List<Lineage> }
+// `is_mendable` says whether the habits of others could still turn their tune into the melody.
+pub data Culprit { person: Person, is_mendable: Bool }
+
+// Every lineage that would bring Viola her melody, and those of them that can be walked.
+pub data Recipes { lineages: List<Lineage>, walkable: List<Lineage> }
 
 pub fn Recipes.of(puzzle: Puzzle) -> Recipes {
   claim every lineage: Lineage { result.lineages.has(lineage) == is_recipe(puzzle, lineage) }
@@ -23,7 +27,8 @@ pub fn Recipes.of(puzzle: Puzzle) -> Recipes {
     starts_with_bruno(puzzle, recipe, puzzle.song.opening)
   }
 
-  Recipes { lineages: endings(puzzle, [:bruno], puzzle.first_tune) }
+  lineages = endings(puzzle, [:bruno], puzzle.first_tune)
+  Recipes { lineages, walkable: lineages.filter(line => relay.can_be_walked(puzzle, line)) }
 }
 
 fn endings(puzzle: Puzzle, so_far: [Person], notes: [Note]) -> List<Lineage> {
@@ -51,26 +56,30 @@ fn endings(puzzle: Puzzle, so_far: [Person], notes: [Note]) -> List<Lineage> {
   found
 }
 
-fn Recipes.can_finish(self, lineage: [Person]) -> Bool {
-  claim result == @is_on_course(lineage)
+fn begins_one_of(lineage: [Person], lines: [Lineage]) -> Bool {
+  claim result == any line in lines { lineage.is_prefix_of(line) }
 
-  @lineages.any(recipe => recipe.size >= lineage.size and recipe[..lineage.size] == lineage)
+  lines.any(line => line.size >= lineage.size and line[..lineage.size] == lineage)
 }
 
 // The first person in a lineage whose tune isn't on course. That's Viola if it reached her too
 // soon.
-pub fn Recipes.culprit(self, lineage: [Person]) -> Person? {
+pub fn Recipes.culprit(self, lineage: [Person]) -> Culprit? {
   claim if lineage.size > 0 { (result is none) == @is_on_course(lineage) }
   claim if result is some(culprit) {
     any i in 0..lineage.size {
-      lineage[i] == culprit
+      lineage[i] == culprit.person
         and (i == 0 or @is_on_course(lineage[..i]))
         and not @is_on_course(lineage[..i + 1])
+        and culprit.is_mendable == any recipe in @lineages { lineage[..i + 1].is_prefix_of(recipe) }
     }
   }
 
   for i, person in lineage {
-    if not @can_finish(lineage[..i + 1]) { return person }
+    so_far = lineage[..i + 1]
+    if not begins_one_of(so_far, @walkable) {
+      return Culprit { person, is_mendable: begins_one_of(so_far, @lineages) }
+    }
   }
 
   none
@@ -78,15 +87,21 @@ pub fn Recipes.culprit(self, lineage: [Person]) -> Person? {
 
 pub fn Recipes.standing(self, member: Member) -> Standing {
   culprit = @culprit(member.lineage) else return :on_course
-  if culprit == member.person { :went_astray } else { :already_astray }
+  if culprit.person != member.person { return :already_astray }
+  if culprit.is_mendable { :no_way_through } else { :went_astray }
 }
 
-pub fn blame(culprit: Person) -> Text {
-  if culprit == :viola {
+pub fn blame(culprit: Culprit) -> Text {
+  if culprit.person == :viola {
     return "It was on course, but needed to pass through someone else first."
   }
 
-  "It went astray with {culprit.title}, and nobody could have mended it after that."
+  start = "It went astray with {culprit.person.title}"
+  if culprit.is_mendable {
+    "{start}. Others could mend it, but no walks would get it to Viola in time."
+  } else {
+    "{start}, and nobody could have mended it after that."
+  }
 }
 
 // Says how a tune differs from the melody, as in "2 wrong pitches and 1 extra note".
@@ -135,7 +150,7 @@ spec fn is_recipe(puzzle: Puzzle, lineage: [Person]) -> Bool {
 }
 
 spec fn Recipes.is_on_course(self, lineage: [Person]) -> Bool {
-  any recipe in @lineages { lineage.is_prefix_of(recipe) }
+  any recipe in @walkable { lineage.is_prefix_of(recipe) }
 }
 
 // Whatever the plans, a wrong tune at the window has a culprit for the verdict to name, and nobody

@@ -9,10 +9,16 @@ test "order matters only where the habits make it matter" {
   expect Recipes.of(puzzles.all[3]).lineages == [[:bruno, :wanda, :pip, :viola]]
 }
 
+test "some lines that make the melody can't be walked, in mornings 5, 7 and 9" {
+  recipes = puzzles.all.map(Recipes.of)
+  expect recipes.map(it => it.lineages.size) == [1, 1, 2, 1, 3, 1, 3, 8, 20]
+  expect recipes.map(it => it.walkable.size) == [1, 1, 2, 1, 1, 1, 2, 8, 5]
+}
+
 test "the culprit is the first person after whom the melody can't be made" {
   recipes = Recipes.of(puzzles.all[2])
-  expect recipes.culprit([:bruno, :flora, :pip, :otto, :viola]) == :pip
-  expect recipes.culprit([:bruno, :flora, :viola]) == :viola
+  expect recipes.culprit([:bruno, :flora, :pip, :otto, :viola])?.person == :pip
+  expect recipes.culprit([:bruno, :flora, :viola])?.person == :viola
   expect recipes.culprit([:bruno, :flora]) is none
   expect recipes.culprit([:bruno, :otto, :flora, :viola]) is none
 }
@@ -45,16 +51,16 @@ fn check_from(
   has_way = ways.any(way => way.starts_with(member.lineage))
   is_mendable = could_make(morning.song.opening, member.tune, hearers.filter(it => it != :viola))
   culprit: Person? = if has_way { none } else { earlier_culprit else member.person }
-  expect recipes.culprit(member.lineage) == culprit
-  expect recipes.standing(member).name
+  expect recipes.culprit(member.lineage)?.person == culprit
+  expect recipes.standing(member)
     == if has_way {
-      "on_course"
+      :on_course
     } else if earlier_culprit is not none {
-      "already_astray"
+      :already_astray
     } else if is_mendable {
-      "no_way_through"
+      :no_way_through
     } else {
-      "went_astray"
+      :went_astray
     }
 
   1 + hearers.sum(next => {

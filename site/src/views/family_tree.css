@@ -40,8 +40,12 @@ li li:not(:last-child)::after { height: 100%; border-left: var(--branch); }
 .name strong { flex: 1; }
 .standing { color: var(--muted-foreground); font-size: 0.8rem; }
 .standing-on_course .standing { color: var(--right); font-weight: 600; }
-.standing-went_astray .standing { color: var(--wrong); font-weight: 700; }
-.standing-went_astray.to-window { border-color: var(--wrong); box-shadow: 0 0 0 1.5px var(--wrong); }
+:is(.standing-went_astray, .standing-no_way_through) .standing { color: var(--wrong); font-weight: 700; }
+
+:is(.standing-went_astray, .standing-no_way_through).to-window {
+  border-color: var(--wrong);
+  box-shadow: 0 0 0 1.5px var(--wrong);
+}
 
 .left-out { border-style: dashed; background: none; }
 .left-out .tune { opacity: 0.45; }

@@ -83,6 +83,7 @@ view HeardTune(member: Member) {
 table remark(standing: Standing, is_at_window: Bool) -> Str {
   :on_course      | false => "On course"
   :on_course      | true  => "Just right"
+  :no_way_through | _     => "No way through"
   :went_astray    | false => "Went astray here"
   :went_astray    | true  => "Not finished"
   :already_astray | _     => "Already astray"
