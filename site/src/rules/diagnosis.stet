@@ -20,6 +20,14 @@ pub data Recipes { lineages: List<Lineage>, walkable: List<Lineage> }
 
 pub fn Recipes.of(puzzle: Puzzle) -> Recipes {
   claim every lineage: Lineage { result.lineages.has(lineage) == is_recipe(puzzle, lineage) }
+  claim every line in result.walkable { is_recipe(puzzle, line) }
+  claim every line in result.lineages {
+    every plans: Schedule {
+      if identical(plans.puzzle, puzzle) and relay.meet_in_turn(plans, line, puzzle.deadline) {
+        result.walkable.has(line)
+      }
+    }
+  }
 
   prove every recipe: Lineage {
     if is_recipe(puzzle, recipe) { recipe[..1] == [:bruno] }
@@ -166,6 +174,7 @@ pub proof fn only_wrong_tunes_have_culprits(
   claim (recipes.culprit(viola.lineage) is none) == (viola.tune == schedule.puzzle.song.opening)
 
   lineage_brings_tune(schedule, tree.members, viola)
+  lineage_was_walked(schedule, tree.members, viola, schedule.puzzle.deadline)
   prove every recipe in recipes.lineages {
     if viola.lineage.is_prefix_of(recipe) { viola.tune == schedule.puzzle.song.opening }
   } by {
@@ -173,4 +182,20 @@ pub proof fn only_wrong_tunes_have_culprits(
   }
 
   prove if viola.tune == schedule.puzzle.song.opening { is_recipe(schedule.puzzle, viola.lineage) }
+}
+
+// If some plans win, every tune along their line is on course, under those plans or any others.
+pub proof fn winning_lines_are_on_course(
+  schedule: Schedule,
+  tree: Family,
+  recipes: Recipes,
+  viola: Member,
+  member: Member,
+) {
+  require Family.of(schedule) == tree and tree.member(:viola) == viola
+  require Recipes.of(schedule.puzzle) == recipes
+  require viola.tune == schedule.puzzle.song.opening and member.lineage.is_prefix_of(viola.lineage)
+  claim recipes.standing(member) == :on_course
+
+  only_wrong_tunes_have_culprits(schedule, tree, recipes, viola)
 }

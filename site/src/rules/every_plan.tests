@@ -24,13 +24,14 @@ fn paths(morning: Puzzle, from: Spot, to: Spot, most_stops: Int) -> Set<List<Spo
 }
 
 fn outings(morning: Puzzle, resident: Resident) -> List<Outing> {
-  shop = resident.destination else {
-    return [Outing { departure: 0, path: List.filled(morning.deadline + 1, resident.home) }]
-  }
+  shop = resident.destination
+    else return [Outing { departure: 0, path: List.filled(morning.deadline + 1, resident.home) }]
 
   var found = List<Outing>()
   for path in paths(morning, resident.home.doorstep(), shop.doorstep(), 2) {
-    for departure in 0..=morning.deadline - (path.size - 1) { found.push(Outing { departure, path }) }
+    for departure in 0..=morning.deadline - (path.size - 1) {
+      found.push(Outing { departure, path })
+    }
   }
 
   found

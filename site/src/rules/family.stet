@@ -130,7 +130,7 @@ spec fn misses_nobody(schedule: Schedule, members: [Member]) -> Bool {
 }
 
 // Where the schedule puts someone at a minute, or none if they're indoors.
-spec fn spot_of(schedule: Schedule, person: Person, minute: Int) -> Spot? {
+pub spec fn spot_of(schedule: Schedule, person: Person, minute: Int) -> Spot? {
   entry = try schedule.entries.first_where(it => it.resident.person == person)
   entry.outing.path.get(minute - entry.outing.departure)
 }

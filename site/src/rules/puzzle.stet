@@ -6,7 +6,7 @@ import ./town { Spot, Town }
 import ./tune { Tune }
 
 pub data Resident { key person: Person, home: Spot, destination: Spot? }
-  where (destination is none) == (person is :coco | :viola)
+  where (destination is none) == (person is :coco | :viola) and destination != home
 
 // Viola asks for a song's opening, and plays the rest once she hears it. Each note of `chords` is
 // the root of a chord for her left hand.

@@ -99,16 +99,51 @@ pub fn Town.walk_on(self, edit path: List<Spot>, goal: Spot) -> Bool {
 // For each minute up to `deadline`, the tiles that can be reached from `from` by then, and that
 // leave time to get to `to`.
 pub fn Town.spots_between(self, from: Spot, to: Spot, deadline: Size) -> List<List<Spot>> {
+  claim result.size == deadline + 1
+  claim every way: List<Spot> {
+    every minute in 0..=deadline {
+      every at in 0..way.size {
+        if from != to
+            and @is_way(way, from, to)
+            and at <= minute
+            and way.size - 1 - at <= deadline - minute {
+          result[minute].has(way[at])
+        }
+      }
+    }
+  }
+
   (behind, ahead) = (@steps_to(from), @steps_to(to))
+  prove every way: List<Spot> {
+    every at in 0..way.size {
+      if from != to and @is_way(way, from, to) {
+        is_counted(behind, way[at], at) and is_counted(ahead, way[at], way.size - 1 - at)
+      }
+    }
+  } by {
+    counts_rise_slowly(self, behind, way, at)
+    no_way_is_shorter(self, ahead, way, to, at)
+  }
+
   streets = behind.keys().filter(spot => ahead.has(spot))
-  List.filled_by(deadline + 1, minute => {
+  spots = List.filled_by(deadline + 1, minute => {
     streets.filter(spot => behind[spot] <= minute and ahead[spot] <= deadline - minute)
   })
+
+  prove every minute in 0..=deadline {
+    every spot: Spot {
+      if is_counted(behind, spot, minute) and is_counted(ahead, spot, deadline - minute) {
+        streets.has(spot) and spots[minute].has(spot)
+      }
+    }
+  }
+
+  spots
 }
 
 // The rest of this file states the rules for the prover, and never runs.
 
-spec fn Spot.is_beside(self, other: Spot) -> Bool {
+pub spec fn Spot.is_beside(self, other: Spot) -> Bool {
   (@x - other.x).abs() + (@y - other.y).abs() == 1
 }
 

@@ -123,3 +123,23 @@ spec fn has_only_elders(members: [Member], member: Member) -> Bool {
     }
   }
 }
+
+// The plans that lead to a lineage are themselves a way to walk it.
+proof fn lineage_was_walked(schedule: Schedule, members: [Member], member: Member, latest: Int) {
+  require members.has(member) and (member.person == :bruno or member.minute <= latest)
+  require every it in members { family.has_fair_origin(schedule, members, it) }
+  decreases member.lineage.size
+  claim member.lineage.last() == member.person
+    and relay.meet_in_turn(schedule, member.lineage, latest)
+
+  prove family.has_fair_origin(schedule, members, member)
+  prove every teacher in members {
+    if teacher.lineage.size < member.lineage.size
+        and (teacher.person == :bruno or teacher.minute < member.minute) {
+      teacher.lineage.last() == teacher.person
+        and relay.meet_in_turn(schedule, teacher.lineage, member.minute - 1)
+    }
+  } by {
+    lineage_was_walked(schedule, members, teacher, member.minute - 1)
+  }
+}

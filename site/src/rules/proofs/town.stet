@@ -83,6 +83,20 @@ proof fn counts_fall_slowly(town: Town, steps: Map<Spot, Int>, way: [Spot], goal
   }
 }
 
+proof fn counts_rise_slowly(town: Town, steps: Map<Spot, Int>, way: [Spot], at: Int) {
+  require way.size > 1 and town.can_walk(way) and 0 <= at < way.size
+  require town.counts_steps(steps, way[0])
+  decreases at
+  claim is_counted(steps, way[at], at)
+
+  prove town.can_step(way[0], way[1])
+
+  if at > 0 {
+    prove town.can_step(way[at - 1], way[at])
+    counts_rise_slowly(town, steps, way, at - 1)
+  }
+}
+
 proof fn best_steps_count_down(town: Town, steps: Map<Spot, Int>, way: [Spot], at: Int) {
   require 0 <= at < way.size and steps.get(way[way.size - 1]) == 0
   require every i in 1..way.size { town.is_best_step(steps, way[i - 1], way[i]) }
