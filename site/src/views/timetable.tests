@@ -1,5 +1,5 @@
 import test_tabs { css }
-import ../player { choose, open_morning }
+import ../player { choose, open_morning, times }
 
 with test_tabs
 
@@ -35,4 +35,15 @@ test "choosing someone, and then a morning that they aren't in, goes back to Bru
   choose(tab, :flora)
   tab.click("Morning 1")
   expect tab.texts(css(".chosen .who strong")) == ["Bruno"]
+}
+
+test "a finger can pick a minute of the longest morning, on a small phone" {
+  tab = open_morning(9)
+  tab.resize(each(320, 360), 740)
+  minute_width = tab.bounding_box("Bruno leaves at").width / 17.0
+  expect minute_width >= 12.0
+  tab.finger_down("Bruno leaves at", 5.0 * minute_width, 10.0)
+  tab.finger_move("Bruno leaves at", 8.0 * minute_width, 10.0)
+  tab.finger_up()
+  expect times(tab, :bruno) == "7:03 to 7:12"
 }
