@@ -1,5 +1,6 @@
 import test_tabs { css }
 import ../player { choose, open_morning, times }
+import ../rules/puzzles
 
 with test_tabs
 
@@ -46,4 +47,30 @@ test "a finger can pick a minute of the longest morning, on a small phone" {
   tab.finger_move("Bruno leaves at", 8.0 * minute_width, 10.0)
   tab.finger_up()
   expect times(tab, :bruno) == "7:03 to 7:12"
+}
+
+// Phones, tablets and desktops, with both sides of each width at which the layout changes.
+const screen_widths = [320, 360, 430, 511, 512, 543, 544, 768, 991, 992, 1280, 1920]
+const widest_phone = 430
+
+test "on every screen, each morning's minutes are 12 pixels wide, and line up on all the bars" {
+  set_time_limit(2m)
+  tab = open_morning(1)
+  var too_narrow = List<Text>()
+  for i, puzzle in puzzles.all {
+    tab.click("Morning {i + 1}")
+    for width in screen_widths {
+      tab.resize(width, 740)
+      expect not tab.overflows_horizontally(css("html, .timetable"))
+      bars = tab.bounding_boxes(css(".timetable input"))
+      expect bars.all(bar => bar.x == bars[0].x and bar.width == bars[0].width)
+      if bars[0].width < 12.0 * F64(puzzle.deadline + 1) { too_narrow.push("{i + 1} at {width}") }
+      if width > widest_phone { continue }
+      for row, name in tab.bounding_boxes(css("button.who")) {
+        expect bars[row].y >= name.y + name.height
+      }
+    }
+  }
+
+  expect too_narrow == []
 }
