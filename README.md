@@ -21,11 +21,6 @@ It's written in Stet, whose pages are experimental, and has only been tried in C
     stet test --thorough --scripts    # runs the tests, some of them in Chromium
     stet release                      # writes the site to site/dist
 
-## Questions for the owner
-
-1. **Should each bar have a row to itself on a phone?** It's beside the name, which keeps the list
-   short. But on a screen 360 pixels wide, the ninth morning's minutes are then 5 pixels each.
-
 ## The rules
 
 The first three are from SPEC.md.
@@ -57,6 +52,9 @@ The brief left the rest open.
    changing it could spoil a saved winning plan.
 10. Zara rounds half of an odd length up, so three beats become two and one stays one. Flora and
     Coco count in steps of the C major scale, and Flora keeps the first note.
+11. On any screen from 320 pixels up, a minute on a bar is at least 12 pixels wide, the same minute
+    lines up on all of the bars, and the page doesn't scroll sideways. On a phone, which is anything
+    under 544 pixels, each bar has a row to itself, under the name.
 
 ## What's proved
 

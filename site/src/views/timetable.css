@@ -93,8 +93,18 @@ input::-moz-range-thumb {
   box-shadow: none;
 }
 
-@media (width < 32rem) {
-  li { grid-template-columns: 11rem minmax(0, 1fr) 2.4rem; --portrait-size: 1.9rem; }
+/* On a phone, each bar needs a row to itself for a minute to be 12 pixels wide. */
+@media (width < 34rem) {
+  li {
+    --portrait-size: 1.9rem;
+    grid-template-columns: minmax(0, 1fr) auto;
+    row-gap: 0.2rem;
+    padding-block: 0.35rem;
+  }
+
+  .track { grid-area: 2 / span 2; }
+  .stays { grid-column: auto; }
+  .now { height: 100%; }
   small { font-size: 0.76rem; }
   input { height: 2.2rem; }
   .job { display: none; }

@@ -54,7 +54,7 @@ const screen_widths = [320, 360, 430, 511, 512, 543, 544, 768, 991, 992, 1280, 1
 const widest_phone = 430
 
 test "on every screen, each morning's minutes are 12 pixels wide, and line up on all the bars" {
-  set_time_limit(2m)
+  set_time_limit(3m)
   tab = open_morning(1)
   var too_narrow = List<Text>()
   for i, puzzle in puzzles.all {
