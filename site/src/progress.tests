@@ -1,5 +1,5 @@
 import random
-import test_tabs { css, open_blank_tab, open_tab }
+import test_tabs { BrowserTab, css, open_blank_tab, open_tab }
 import ./player { Silent, click_tile, open_morning, play_through, skip_through, times }
 import ./sound/speaker { Speaker }
 
@@ -139,6 +139,20 @@ test "only a win marks a morning as solved, and another tab's work doesn't undo 
   tab.reload()
   expect tab.count(css(".solved")) == 1
   expect tab.count(css("[role=tab]:first-of-type .solved")) == 1
+}
+
+fn solved_mornings(tab: BrowserTab) -> List<Int> {
+  labels = tab.texts(css("[role=tab]"))
+  List.filled_by(labels.size, i => i + 1).filter(number => labels[number - 1].contains("solved"))
+}
+
+test "muting in another morning keeps a win, and awards nothing" {
+  tab = open_morning(1)
+  tab.type("Pip leaves at", "3")
+  skip_through(tab)
+  for control in ["Morning 2", "Mute", "Unmute"] { tab.click(control) }
+  tab.reload()
+  expect solved_mornings(tab) == [1]
 }
 
 test "saved plans that break the rules are mended or left out" {
