@@ -55,6 +55,8 @@ The brief left the rest open.
 11. On any screen from 320 pixels up, a minute on a bar is at least 12 pixels wide, the same minute
     lines up on all of the bars, and the page doesn't scroll sideways. On a phone, which is anything
     under 544 pixels, each bar has a row to itself, under the name.
+12. A morning is marked solved only by winning it, and stays solved. But if a save is edited by hand
+    so that a field has the wrong type, the game starts afresh.
 
 ## What's proved
 
@@ -69,10 +71,12 @@ always ends or never panics, and no claim says what a view draws.
   habit applied once, and its lineage is their teacher's with their own name added. What each of the
   nine habits does is proved for every pitch and length. Who has which habit is only tested.
 - **Winning** (`Member.wins` and `is_match`). A tune wins if, and only if, it's Viola's and has the
-  same number of notes as the melody, with the same pitches and lengths. `note_solved` is only
-  called when the page counts the morning as won. That the page judges the right tune against the
-  right melody, and marks the right morning, is only tested. No claim stops other code in
-  progress.stet from changing the list of solved mornings.
+  same number of notes as the melody, with the same pitches and lengths. That the page judges the
+  right tune against the right melody is only tested.
+- **Solved mornings** (progress.stet). No change to what's saved takes a mark away, and one adds a
+  mark only for the open morning, while the page counts it as won. That covers code that's added
+  later, since `write` is the only way to save. Its one line, which hands the proved change to the
+  browser's storage, is only tested, and so is that a win gets saved at all.
 - **Walks** (`Schedule`). Every errand's walk goes from its own doorstep to its shop's, a street
   tile at a time, within the morning. It visits its stops in order, by the shortest ways, and
   chooses between equal ones as rule 9 says. Viola and Coco are at home all morning, and nobody is

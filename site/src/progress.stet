@@ -3,6 +3,7 @@ import json { Json }
 import storage
 import ./game
 import ./jukebox
+import ./morning
 import ./rules/errand { Plan }
 import ./rules/puzzle { Puzzle }
 import ./rules/puzzles
@@ -27,8 +28,24 @@ fn catch_up() {
 
 // A tab that was frozen may only learn what the others have saved when it saves something itself.
 fn change(make_change: pure fn(edit Progress)) {
-  @saved.change(make_change)
+  write(make_change, none)
   catch_up()
+}
+
+// This is the only way to save, as app.stet claims.
+fn write(make_change: pure fn(edit Progress), won: Text?) {
+  proved require won is none or (morning.is_won and won == game.puzzle.id)
+
+  @saved.change(it => it.apply(make_change, won))
+}
+
+fn Progress.apply(edit self, make_change: pure fn(edit Progress), won: Text?) {
+  // The solved mornings are those from before, and the one that's just been won. That has to be
+  // proved of each `make_change` that's passed.
+  claim every id: Text { @solved.has(id) == ((old @solved).has(id) or won == id) }
+
+  make_change(edit self)
+  if won is some(id) and not @solved.has(id) { @solved.push(id) }
 }
 
 pub live is_muted = @saved.value.is_muted
@@ -44,7 +61,10 @@ pub fn note_opened(puzzle: Puzzle) { change(it => it.last_opened = puzzle.id) }
 pub fn is_solved(puzzle: Puzzle) -> Bool { @saved.value.solved.has(puzzle.id) }
 
 pub fn note_solved(puzzle: Puzzle) {
-  change(it => if not it.solved.has(puzzle.id) { it.solved.push(puzzle.id) })
+  proved require morning.is_won and puzzle.id == game.puzzle.id
+
+  write(_ => {}, puzzle.id)
+  catch_up()
 }
 
 // Saves only the plans that changed, since another tab may have newer ones for everyone else.

@@ -168,6 +168,14 @@ test "saved plans that break the rules are mended or left out" {
   expect tab.texts(css(".times")) == ["7:00 to 7:06", "7:05 to 7:15"]
 }
 
+test "a save with a wrongly typed field starts afresh" {
+  tab = open_blank_tab()
+  (field, solved) = each(("true", 1), ("7", 0))
+  tab.store(:local, "whistled-across-town", `{"solved": ["lamb"], "is_muted": ` + field + `}`)
+  tab.visit("/")
+  expect solved_mornings(tab).size == solved
+}
+
 test "the game can be played when nothing can be saved" {
   tab = open_morning(1)
   tab.set_storage_full(true)

@@ -47,6 +47,10 @@ view Rules() {
   <ul>
     <li>"Everyone walks a tile a minute, from home to the shop of their color."</li>
     <li>"Slide someone’s bar to change when they leave. Click streets to give them stops."</li>
+    <li>
+      "A walk takes the shortest way to each stop, and then to the shop. Where two equally short "
+      "ways part, it prefers a step right on the map, then left, then down, then up."
+    </li>
     <li>"Wind the clock to see where everyone will be. A note on the map marks each meeting."</li>
     <li>"In a tune, a note lasts one beat, and one more for each dot."</li>
   </ul>
@@ -59,6 +63,18 @@ view Rules() {
     <li>"They whistle it from the next minute on. Viola only listens."</li>
     <li>
       "Of several whistlers, the nearest is heard. A tie goes to whoever is higher in the list."
+    </li>
+  </ul>
+  <h3>"The family tree"</h3>
+  <ul>
+    <li>
+      "“On course” means that a tune has begun a line of people who would make the melody, and "
+      "that some walks could bring them together in time. Those may not be the walks that you’ve "
+      "planned, and somebody might still hear another tune first."
+    </li>
+    <li>
+      "“No way through” means that others could mend the tune, but no walks would get it to Viola "
+      "in time. The music works, and the map is the trouble."
     </li>
   </ul>
 }

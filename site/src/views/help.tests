@@ -21,3 +21,11 @@ test "the rules open and close" {
   tab.click("Close")
   expect tab.count(role(:dialog)) == 0
 }
+
+test "the rules say which way is taken, and what the tree's labels mean" {
+  tab = open_morning(1)
+  tab.click("How to play")
+  expect tab.has_text(role(:dialog), "a step right on the map, then left, then down, then up")
+  expect tab.has_text(role(:dialog), "“On course” means")
+  expect tab.has_text(role(:dialog), "“No way through” means")
+}
