@@ -127,7 +127,7 @@ proof fn hears_alike(
   if spot_of(schedule, people[hearer], minute) is some(here)
       and spot_of(schedule, whistler.person, minute) is some(there) {
     squares_of_offsets(here.x - there.x)
-    squares_of_offsets(here.y - there.y)
+    squares_of_offsets(here.y - there.y)  // The same goes for rows as for columns.
   }
 }
 

@@ -91,10 +91,7 @@ proof fn counts_rise_slowly(town: Town, steps: Map<Spot, Int>, way: [Spot], at: 
 
   prove town.can_step(way[0], way[1])
 
-  if at > 0 {
-    prove town.can_step(way[at - 1], way[at])
-    counts_rise_slowly(town, steps, way, at - 1)
-  }
+  if at > 0 { counts_rise_slowly(town, steps, way, at - 1) }
 }
 
 proof fn best_steps_count_down(town: Town, steps: Map<Spot, Int>, way: [Spot], at: Int) {
