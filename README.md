@@ -89,9 +89,11 @@ always ends or never panics, and no claim says what a view draws.
   finding the person's plan.
 - **The tree's branches** (`Family.pupils`). Under each person are all who learned from them, and
   nobody else. Their order, and that each is there once, are only tested.
-- **Where it went astray** (diagnosis.stet). The game knows every line of people whose habits would
-  make the melody, whether or not they can meet, and no others. The culprit is the first person to
-  leave all of those lines. Viola's tune has a culprit if, and only if, it's wrong, so the verdict
+- **Where it went astray** (diagnosis.stet and relay.stet). The game knows every line of people
+  whose habits would make the melody, and no others. If any plans would walk one, the game counts it
+  as walkable. That it counts no others is only tested. The culprit is the first person to leave all
+  of the lines that it counts. No tune on the line by which some plans win is judged to be astray,
+  or to have no way through. Viola's tune has a culprit if, and only if, it's wrong, so the verdict
   always has someone to name. That the page pairs a morning's lines with the same morning's plans is
   only tested.
 
@@ -104,6 +106,8 @@ A map doesn't build unless it has Bruno and Viola, and a shop for everyone but V
   Each is compared with a plain model, the labels for every possible lineage of all nine mornings.
   Plain models also back up the proofs, for the way between any two streets, and for the families
   that generated plans of up to eight stops lead to.
+- That a line which the game counts as walkable has plans that walk it. For every line of all nine
+  mornings, it agrees with a model that tries each departure with every choice of up to two stops.
 - That every errand can be run in time, that every morning can be won with the page's own controls,
   by the line that its hint gives, and that none is won to begin with.
 - That winning plans which a player has already saved still win (site/src/golden).
@@ -112,6 +116,7 @@ A map doesn't build unless it has Bruno and Viola, and a shop for everyone but V
   make the same plans as the pointer. After each event of each page test, the plans have to be the
   open morning's saved ones, apart from a drag that's under way, and the tune that's narrated has to
   be one that they lead to.
+- The bars' sizes and places (rule 11), for every morning at twelve widths from 320 to 1920 pixels.
 - The sound. test/sound.mjs presses the built page's buttons in Chromium, and measures what comes
   out. All ten voices sound the notes that the tree shows, beat by beat, within 30 cents for a
   whistle and 5 for the piano. No song is silent or clips, and one song's melody is checked too.
@@ -124,6 +129,9 @@ In site/src, rules/ has the game as plain functions, sound/ turns tunes into Web
 draws the page. The files beside app.stet hold its state. The mornings are in rules/puzzles.stet,
 and their solutions, which are spoilers, in rules/solutions.tests. A rule's claims are beside its
 code, and the longer proofs are in rules/proofs.
+
+Each morning's lines are worked out as the page is built, so that opening it needs no search. stet
+remarks that this constant, `recipes_by_puzzle`, is slow to work out, but it takes under a second.
 
 The page uses Stet's look, icons, tabs, dialog, toasts, tooltips, shortcuts and extra/undo. It
 leaves three parts that might have fit:
