@@ -10,9 +10,11 @@ The page synthesizes all of its sound.
   it to remove it. The arrow keys and Enter add and remove stops too, and Space picks one up to move it.
 - **Wind the clock** to see where everyone will be, and **play the morning** to hear what happens.
 - **Press a tune in the family tree** to hear it again. The tree marks where the melody went astray.
+- **Ask for a hint** to learn who's needed, or **a nudge** to learn whose walk to change, and how.
 
-The browser keeps your plans and the mornings that you've solved. Tabs share them, and when one
-changes a morning, another that has it open follows, and forgets its steps to undo.
+The browser keeps your plans, and which mornings are solved or nudged. Tabs share them, and when
+one changes a morning's plans or starts it over, another that has it open follows, and forgets its
+steps to undo.
 
 It's written in Stet, whose pages are experimental, and has only been tried in Chromium.
 
@@ -57,6 +59,34 @@ The brief left the rest open.
     under 544 pixels, each bar has a row to itself, under the name.
 12. A morning is marked solved only by winning it, and stays solved. But if a save is edited by hand
     so that a field has the wrong type, the game starts afresh.
+13. Coco and Viola have rows in the errands too, with the walkers' mark for when and from whom they
+    learn. Those who learn nothing are apart from the family tree, under "Out of earshot". The win's
+    banner covers none of the map.
+
+### Nudges
+
+14. A *change* gives one walker any departure that fits, with their present stops, no stops, or just
+    one stop. **A nudge looks no further than that,** so it misses a win that needs two new stops on
+    one walk. A win by any line counts.
+15. A nudge says the first of these that's true: the plans win, one change can win, changes to two
+    walkers can win, or there's a way to go yet. The same plans always get the same nudge, within
+    three seconds.
+    - For one walk or two, it picks from every change that's part of such a win. It prefers keeping
+      the stops, then no stops, then one stop. Next it prefers the walker who's higher in the
+      errands, then the departure nearest their present one, the earlier of two, then the topmost
+      stop, then the leftmost.
+    - Otherwise it heads for one known solution, and starts with the highest walker whose plan
+      differs from it.
+16. From any plans, using one nudge after another reaches winning plans, in no more nudges than the
+    morning has walkers. When a nudge says that one or two walks can win, that many nudges do it.
+17. A nudge changes no plan until "Use it", and then only the named walker's, exactly as shown, as
+    one step to undo. It never reveals an unheard tune. It goes away when the plans change or the
+    morning is started over, in any tab, or when another morning opens.
+18. "Show me" makes the morning *nudged*, and only "Start over" clears that. Undoing "Start over"
+    brings it back, and redoing it clears it again. No other Undo or Redo clears it, and plans that
+    were left while nudged are still nudged when either brings them back.
+19. Only a win while not nudged earns a tick, and a tick is never lost. A win while nudged solves the
+    morning with a different mark, which a tick replaces.
 
 ## What's proved
 
