@@ -55,7 +55,7 @@ main { max-width: 86rem; margin-inline: auto; padding: 0 clamp(0.5rem, 2vw, 1.25
 }
 
 .request { grid-area: request; }
-.stage { position: relative; grid-area: stage; align-self: start; padding: 0; }
+.stage { grid-area: stage; align-self: start; padding: 0; }
 .timetable { grid-area: timetable; }
 .family { grid-area: family; }
 

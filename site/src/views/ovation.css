@@ -4,23 +4,17 @@
   flex-wrap: wrap;
   align-items: center;
   gap: 0.5rem 0.7rem;
-  margin: 0.7rem;
+  margin: 0 0.7rem 0.7rem;
   padding: 0.6rem 0.8rem;
   border: 2px solid #e8b63c;
   border-radius: var(--panel-radius);
   background: var(--paper);
-  box-shadow: 0 8px 24px #0003;
 }
 
 p { flex: 1 1 13rem; font-size: 0.9rem; line-height: 1.25; }
 strong { display: block; font: italic 700 1.35rem var(--font-heading); }
 
 .flying { fill: var(--coat); stroke: white; opacity: 0; }
-
-/* Where the map is large enough, this floats over its foot. */
-@media (width >= 44rem) {
-  .ovation { position: absolute; inset: auto 2rem 5.2rem; }
-}
 
 @media (prefers-reduced-motion: no-preference) {
   .ovation { animation: appear 0.5s ease-out; }

@@ -1,4 +1,4 @@
-// What's laid over the map once Viola has her melody.
+// The banner under the map and the notes that fly over it, once Viola has her melody.
 import icons { Icon }
 import ../game
 import ../jukebox

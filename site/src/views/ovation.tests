@@ -49,3 +49,14 @@ test "the ovation goes when the winning plan is changed" {
   tab.type("Pip leaves at", "0")
   expect tab.count(css(".ovation")) == 0
 }
+
+test "the banner covers neither the map nor the clock, on any screen" {
+  tab = open_morning(1)
+  tab.type("Pip leaves at", "3")
+  skip_through(tab)
+  for width in [320, 703, 704, 991, 992, 1280, 1920] {
+    tab.resize(width, 740)
+    banner = tab.bounding_box(css(".ovation"))
+    expect tab.bounding_boxes(css("#town, .clock-bar")).all(it => it.y + it.height <= banner.y)
+  }
+}
