@@ -6,9 +6,6 @@ header { display: flex; flex-wrap: wrap; align-items: baseline; gap: 0 0.8rem; }
   --joint: 3.2rem;
   --branch: 2px solid light-dark(#bda882, #7b7090);
   --portrait-size: 1.5rem;
-  display: flex;
-  flex-wrap: wrap;
-  column-gap: calc(2 * var(--twig));
   padding: 0.5rem 3px 0;
   container-type: inline-size;
   overflow-x: auto;
@@ -47,19 +44,37 @@ li li:not(:last-child)::after { height: 100%; border-left: var(--branch); }
   box-shadow: 0 0 0 1.5px var(--wrong);
 }
 
-.left-out { border-style: dashed; background: none; }
-.left-out .tune { opacity: 0.45; }
-
-:is(.unheard, .left-out) .tune {
+.unheard .tune {
   display: grid;
   place-items: center;
   color: var(--muted-foreground);
   font: italic 1.7rem var(--font-heading);
 }
 
+h3 {
+  margin: 0.3rem 0 0.4rem;
+  padding-top: 0.6rem;
+  border-top: 1px solid var(--rule);
+  font-family: var(--font-heading);
+  font-size: 1.05rem;
+}
+
+.apart { --portrait-size: 1.5rem; display: flex; flex-wrap: wrap; gap: 0.5rem; padding: 0 3px; }
+
+.tune-card.left-out {
+  display: flex;
+  align-items: center;
+  justify-content: space-between;
+  width: 8.6rem;
+  min-height: 0;
+  margin: 0;
+  border-style: dashed;
+  background: none;
+}
+
 /* On a narrow screen, the generations go down the page. */
 @media (width < 44rem) {
-  .tree, li { display: block; }
+  li { display: block; }
   li ul::before { display: none; }
   .tune-card { width: min(100%, 16rem); }
 

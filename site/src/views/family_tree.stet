@@ -13,6 +13,7 @@ import ./tune_picture { TunePicture }
 
 pub view FamilyTree() {
   live residents = game.puzzle.setting.residents
+  live left_out = @residents.filter(resident => game.family.member(resident.person) is none)
 
   <section class="panel family">
     <header>
@@ -21,10 +22,13 @@ pub view FamilyTree() {
     </header>
     <ul class="tree" style.--people={@residents.size}>
       if game.family.member(:bruno) is some(baker) { <Branch member={baker}/> }
-      for resident in @residents {
-        if game.family.member(resident.person) is none { <LeftOut person={resident.person}/> }
-      }
     </ul>
+    if not @left_out.is_empty() {
+      <h3 id="out-of-earshot">"Out of earshot"</h3>
+      <ul class="apart" aria-labelledby="out-of-earshot">
+        for resident in @left_out { <LeftOut person={resident.person}/> }
+      </ul>
+    }
   </section>
 }
 
@@ -101,8 +105,7 @@ view LeftOut(person: Person) {
   <li>
     <div class="tune-card left-out person-{person.name}">
       <Title person={person}/>
-      <span class="tune" aria-hidden="true"><Icon name={icons.ear_off}/></span>
-      <span class="standing">"Out of earshot"</span>
+      <Icon name={icons.ear_off}/>
     </div>
   </li>
 }

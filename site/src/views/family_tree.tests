@@ -39,6 +39,18 @@ test "the branches follow the plans, and each tune is shown once it has been hea
   expect becomes_true(10s, () => verdict_in(tab) == "Every pitch and every length is right.")
 }
 
+test "those who hear nothing are apart from the tree, under a heading that goes when they do" {
+  tab = open_morning(1)
+  expect tab.texts(css(".tree .name")) == ["Bruno 7:00"]
+  expect tab.texts(css(".family h3")) == ["Out of earshot"]
+  expect tab.texts(css(".family h3 + ul .name")) == ["Pip", "Viola"]
+  tab.resize(each(320, 1280), 740)
+  tree = tab.bounding_box(css(".tree"))
+  expect tab.bounding_box(css(".family h3")).y >= tree.y + tree.height
+  tab.type("Pip leaves at", "3")
+  expect tab.count(css(".family h3")) == 0
+}
+
 test "the map and the timetable mark where and when a tune is passed on" {
   tab = open_morning(1)
   tab.type("Pip leaves at", "3")
