@@ -65,7 +65,7 @@ h3 {
   display: flex;
   align-items: center;
   justify-content: space-between;
-  width: 8.6rem;
+  width: 8.3rem;
   min-height: 0;
   margin: 0;
   border-style: dashed;

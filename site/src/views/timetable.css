@@ -31,7 +31,6 @@ li {
 }
 
 small { display: block; color: inherit; font-size: 0.82rem; }
-.stays { grid-column: span 2; font-size: 0.82rem; }
 .times { font-variant-numeric: tabular-nums; text-align: end; white-space: nowrap; }
 .times small { color: var(--muted-foreground); font-size: 0.75rem; }
 
@@ -41,6 +40,12 @@ small { display: block; color: inherit; font-size: 0.82rem; }
   border-radius: 6px;
   background: linear-gradient(to left, var(--rule) 1px, var(--inset) 1px) 0 0 / calc(100% / var(--minutes));
 }
+
+/* Coco and Viola have no bar, so their track is slimmer, and goes under where they stay. */
+li:has(.stays) { row-gap: 0.1rem; }
+div.who { grid-row: span 2; }
+.stays { grid-column: span 2; font-size: 0.75rem; }
+.at-home { height: 1.35rem; }
 
 .now, .lesson {
   position: absolute;
@@ -103,6 +108,7 @@ input::-moz-range-thumb {
   }
 
   .track { grid-area: 2 / span 2; }
+  div.who { grid-row: auto; }
   .stays { grid-column: auto; }
   .now { height: 100%; }
   small { font-size: 0.76rem; }

@@ -34,9 +34,7 @@ pub view Timetable() {
       />
     </header>
     <ul key={game.puzzle.id}>
-      for entry in game.schedule.entries key entry.resident.person {
-        if entry.resident.person != :viola { <Row entry={entry}/> }
-      }
+      for entry in game.schedule.entries key entry.resident.person { <Row entry={entry}/> }
     </ul>
     if game.puzzle_index < 2 { <Primer/> }
     <Hint key={game.puzzle.id} line={game.puzzle.hint}/>
@@ -49,7 +47,10 @@ view Row(entry: Entry) {
   <li class="person-{@person.name}" class.chosen={@person == game.selected}>
     if entry.resident.destination is none {
       <div class="who"><Name person={@person}/></div>
-      <p class="muted stays">"Stays on her perch"</p>
+      <p class="muted stays">
+        if @person == :viola { "Listens at her window" } else { "Stays on her perch" }
+      </p>
+      <div class="track at-home"><Marks person={@person}/></div>
     } else {
       <button
         class="plain who"
@@ -91,20 +92,25 @@ view Departure(entry: Entry) {
       on.change={game.finish_slide()}
       on.pointercancel={game.finish_slide()}
     />
-    <span class="now" style.--at={morning.minute}></span>
-    if game.family.member(@person) is some(member) and member.teacher() is some(teacher) {
-      <span
-        class="lesson"
-        style.--at={member.minute}
-        role="img"
-        aria-label="Hears {teacher.title} at {clock_time(member.minute)}"
-      >
-        <Portrait person={teacher}/>
-      </span>
-    }
+    <Marks person={@person}/>
   </div>
   <span class="times">
     <strong>{clock_time(@outing.departure)}</strong>
     <small>"to {clock_time(@outing.arrival())}"</small>
   </span>
+}
+
+// The clock's hand, and the portrait of this person's teacher at the minute when they learn.
+view Marks(person: Person) {
+  <span class="now" style.--at={morning.minute}></span>
+  if game.family.member(person) is some(member) and member.teacher() is some(teacher) {
+    <span
+      class="lesson"
+      style.--at={member.minute}
+      role="img"
+      aria-label="Hears {teacher.title} at {clock_time(member.minute)}"
+    >
+      <Portrait person={teacher}/>
+    </span>
+  }
 }

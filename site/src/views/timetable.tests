@@ -1,6 +1,7 @@
 import test_tabs { css }
-import ../player { choose, open_morning, times }
+import ../player { arrange, choose, open_morning, times }
 import ../rules/puzzles
+import ../rules/solutions { move }
 
 with test_tabs
 
@@ -12,8 +13,29 @@ test "everyone is listed with their habit and their times" {
     "Wanda the librarian Whistles it backwards 7:00 to 7:05",
     "Sam the fisherman Repeats the first note 7:00 to 7:09",
     "Coco the parrot Goes one step higher Stays on her perch",
+    "Viola the pianist Keeps every note Listens at her window",
   ]
   expect tab.is_visible("All done by 7:13")
+}
+
+test "Coco's and Viola's rows mark when and from whom they learn, under the same minute of a bar" {
+  tab = open_morning(5)
+  expect tab.count(css(".at-home .lesson")) == 0
+  arrange(tab, [move(:bruno, 0, [(7, 2)]), move(:sam, 0, [(6, 4)])])
+  tab.resize(each(320, 1280), 740)
+  bar = tab.bounding_box("Bruno leaves at")
+  for (learner, label, minute) in [
+    ("coco", "Hears Bruno at 7:07", 7.0),
+    ("viola", "Hears Sam at 7:13", 13.0),
+  ] {
+    mark = css(".timetable li.person-{learner} .lesson")
+    expect tab.name_of(mark) == label
+    box = tab.bounding_box(mark)
+    expect (box.x + box.width / 2.0 - bar.x - bar.width * (minute + 0.5) / 14.0).abs() < 0.5
+  }
+
+  expect tab.count(css("li.person-coco .lesson .person-bruno, li.person-viola .lesson .person-sam"))
+    == 2
 }
 
 test "a later departure moves that person's times, in the list and on the map" {
@@ -64,6 +86,9 @@ test "on every screen, each morning's minutes are 12 pixels wide, and line up on
       expect not tab.overflows_horizontally(css("html, .timetable"))
       bars = tab.bounding_boxes(css(".timetable input"))
       expect bars.all(bar => bar.x == bars[0].x and bar.width == bars[0].width)
+      tracks = tab.bounding_boxes(css(".timetable .track"))
+      expect tracks.size == puzzle.setting.residents.size
+      expect tracks.all(track => track.x == bars[0].x and track.width == bars[0].width)
       if bars[0].width < 12.0 * F64(puzzle.deadline + 1) { too_narrow.push("{i + 1} at {width}") }
       if width > widest_phone { continue }
       for row, name in tab.bounding_boxes(css("button.who")) {
