@@ -1,14 +1,15 @@
-// A way to win each puzzle. A separate program found most of these by a random search.
+// A way to win each puzzle, for nudges to head for. A separate program found most of these by a
+// random search.
 import ./errand { Plan }
 import ./person { Person }
 import ./puzzles
-import ./samples { spots }
 import ./schedule { Schedule }
+import ./town { Spot }
 
 pub data Move { person: Person, plan: Plan }
 
 pub fn move(person: Person, departure: Int, stops: [(Int, Int)]) -> Move {
-  Move { person, plan: Plan { departure, stops: spots(stops) } }
+  Move { person, plan: Plan { departure, stops: stops.map(((x, y)) => Spot { x, y }) } }
 }
 
 pub const solutions: List<List<Move>> = [
@@ -47,6 +48,9 @@ pub const solutions: List<List<Move>> = [
 
 pub fn scheduled(puzzle_index: Int, moves: [Move]) -> Schedule {
   var schedule = Schedule(puzzles.all[puzzle_index])
-  for it in moves { schedule.set_plan(it.person, it.plan) }
+  for it in moves {
+    schedule.set_plan(it.person, it.plan) catch _ { panic("a move can't be walked") }
+  }
+
   schedule
 }

@@ -1,0 +1,89 @@
+// Looks for two changes that win together. Morning 9 has some 100,000 pairs of walks, which would
+// take `Family.of` seconds, so this follows only who learns from whom, and leaves out the tunes.
+import ./change { Change }
+import ./earshot
+import ./errand { Outing }
+import ./family { Lineage }
+import ./schedule { Schedule }
+
+// A lineage, with people known by their places in the errands.
+type Line = List<Int>
+
+// The first change that wins along with another walker's, and that other change. `lineages` are the
+// ones that bring Viola her melody.
+pub fn first_pair(plans: Schedule, changes: [Change], lineages: [Lineage]) -> (Change, Change)? {
+  people = plans.entries.map(entry => entry.resident.person)
+  lines = lineages.map(lineage => {
+    lineage.map(person => people.find(person) else panic("a stranger is in the line"))
+  })
+
+  distinct = first_for_each_walk(changes)
+  walks = distinct.map(change => change.entry().outing)
+  var outings = plans.entries.map(entry => entry.outing)
+  for i, first in distinct {
+    outings[first.place] = walks[i]
+    for j in i + 1..distinct.size {
+      place = distinct[j].place
+      if place == first.place { continue }
+      present = replace(edit outings[place], walks[j])
+      if follows_any(outings, plans.puzzle.deadline, lines) { return (first, distinct[j]) }
+      outings[place] = present
+    }
+
+    outings[first.place] = plans.entries[first.place].outing
+  }
+
+  none
+}
+
+// Many stops lead to the same walk.
+fn first_for_each_walk(changes: [Change]) -> List<Change> {
+  var firsts = Map<(Int, Outing), Change>()
+  for change in changes {
+    _ = firsts.get_or_insert((change.place, change.entry().outing), change)
+  }
+
+  firsts.values()
+}
+
+fn follows_any(outings: [Outing], deadline: Int, lines: [Line]) -> Bool {
+  teachers = teachers_in(outings, deadline)
+  lines.any(line => {
+    for i in 1..line.size {
+      if teachers[line[i]] != line[i - 1] { return false }
+    }
+
+    true
+  })
+}
+
+// Whom each person has learned from by the time that Viola has a tune. She's the last of them.
+fn teachers_in(outings: [Outing], deadline: Int) -> List<Int?> {
+  var teachers = List<Int?>.filled(outings.size, none), whistlers: List<Int> = [0]
+  for minute in 0..=deadline {
+    count = whistlers.size
+    for hearer in 1..outings.size {
+      if teachers[hearer] is not none { continue }
+      teachers[hearer] = nearest(outings, whistlers[..count], hearer, minute) else continue
+      whistlers.push(hearer)
+    }
+
+    if teachers[outings.size - 1] is not none { break }
+  }
+
+  teachers
+}
+
+fn nearest(outings: [Outing], whistlers: [Int], hearer: Int, minute: Int) -> Int? {
+  here = try outings[hearer].spot_at(minute)
+  var teacher: Int? = none, shortest = 0
+  for whistler in whistlers {
+    there = outings[whistler].spot_at(minute) else continue
+    if not earshot.is_within(here, there) { continue }
+    distance = here.squared_distance(there)
+    if teacher is some(rival) and (shortest, rival) < (distance, whistler) { continue }
+    (teacher, shortest) = (whistler, distance)
+  }
+
+  teacher
+}
