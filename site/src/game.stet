@@ -1,6 +1,7 @@
 // The puzzle that's open, and the player's plans for it.
 import extra/undo
 import ./morning
+import ./nudging
 import ./progress
 import ./rules/diagnosis { Recipes }
 import ./rules/errand { Plan }
@@ -44,6 +45,7 @@ tested claim @settled == progress.load(@puzzle)
 pub fn open(index: Int) {
   if index == @puzzle_index { return }
   abandon_drag()
+  nudging.dismiss()
   @history.clear()
   morning.wind_to(0)
   @puzzle_index = index
@@ -70,6 +72,7 @@ pub fn finish_slide() {
 pub fn try_out(person: Person, plan: Plan) {
   var changed = @schedule
   changed.set_plan(person, plan)
+  if changed != @schedule { nudging.dismiss() }
   @draft = changed
   morning.interrupt()
 }
@@ -96,6 +99,12 @@ pub fn start_over() {
   switch_to(Schedule(@puzzle))
 }
 
+// Takes up the plans that a nudge has shown, as one step to undo.
+pub fn adopt(plans: Schedule) {
+  @history.record(@settled)
+  switch_to(plans)
+}
+
 pub fn undo_change() {
   var earlier = copy @settled
   if @history.undo(edit earlier) { switch_to(earlier) }
@@ -108,6 +117,7 @@ pub fn redo_change() {
 
 fn switch_to(plans: Schedule) {
   abandon_drag()
+  nudging.dismiss()
   morning.interrupt()
   keep(plans)
 }
@@ -122,6 +132,7 @@ pub fn catch_up() {
   saved = progress.load(@puzzle)
   if saved == @settled { return }
   abandon_drag()
+  nudging.dismiss()
   morning.interrupt()
   @history.clear()
   @settled = saved

@@ -58,3 +58,19 @@ pub fn arrange(tab: BrowserTab, moves: [Move]) {
     tab.type("{it.person.title} leaves at", "{it.plan.departure}")
   }
 }
+
+// The nudge's sentences: what it found, and after "Show me", what to do.
+pub fn nudge_in(tab: BrowserTab) -> List<Text> { tab.texts(css(".nudge p")) }
+
+pub fn show_nudge(tab: BrowserTab) {
+  tab.click("Nudge")
+  tab.click("Show me")
+}
+
+// Returns what the nudge said.
+pub fn take_nudge(tab: BrowserTab) -> List<Text> {
+  show_nudge(tab)
+  said = nudge_in(tab)
+  tab.click("Use it")
+  said
+}

@@ -14,16 +14,3 @@ li { margin: 0.1rem 0; }
 h2, h3 { font-family: var(--font-heading); }
 h2 { margin: 0; font-size: 1.5rem; }
 h3 { margin: 0.8rem 0 0; font-size: 1.15rem; }
-
-.hint {
-  --portrait-size: 1.3rem;
-  display: flex;
-  align-items: center;
-  gap: 0.4rem;
-  margin: auto 0 -0.4rem -0.5rem;
-  padding-top: 0.3rem;
-  font-size: 0.85rem;
-}
-
-.hint button { flex: none; }
-.hint :is(p, span) { display: flex; flex-wrap: wrap; align-items: center; gap: 0.25rem; }

@@ -1,10 +1,8 @@
-// The rules, in brief for the first mornings and in full in a dialog, and the hints.
-import icons { Icon }
+// The rules, in brief for the first mornings and in full in a dialog.
+import icons
 import widgets/dialog
 import widgets/shortcuts
 import ../commands
-import ../rules/person { Person }
-import ./figures { Portrait }
 import ./tool { Tool }
 import ./town_map { key_guide }
 
@@ -77,24 +75,4 @@ view Rules() {
       "in time. The music works, and the map is the trouble."
     </li>
   </ul>
-}
-
-// Gives away one more person in a winning line each time it's asked.
-pub view Hint(line: [Person]) {
-  var shown = 0
-
-  <footer class="hint">
-    <button class="ghost small" disabled={@shown == line.size} on.click={@shown += 1}>
-      <Icon name={icons.lightbulb}/>"Hint"
-    </button>
-    <p aria-live="polite">
-      if @shown > 0 {
-        "Try Bruno "
-        for person in line[..@shown] {
-          <span>"→ " <Portrait person={person}/>"{person.title} "</span>
-        }
-        if @shown == line.size { "→ Viola" } else { "→ …" }
-      }
-    </p>
-  </footer>
 }

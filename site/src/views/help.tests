@@ -11,7 +11,7 @@ test "hints come one person at a time, and start over for another morning" {
   expect tab.texts(css(".hint p")) == ["Try Bruno → Wanda → Pip → Viola"]
   expect tab.is_disabled("Hint")
   tab.click("Morning 1")
-  expect tab.texts(css(".hint")) == ["Hint"] and tab.is_enabled("Hint")
+  expect tab.texts(css(".hint")) == ["Hint Nudge"] and tab.is_enabled("Hint")
 }
 
 test "the rules open and close" {

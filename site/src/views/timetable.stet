@@ -5,8 +5,9 @@ import ../morning
 import ../rules/person { Person }
 import ../rules/puzzle { clock_time }
 import ../rules/schedule { Entry }
+import ./advice { Advice }
 import ./figures { Portrait }
-import ./help { Hint, Primer }
+import ./help { Primer }
 import ./tool { Tool }
 
 pub view Timetable() {
@@ -37,7 +38,7 @@ pub view Timetable() {
       for entry in game.schedule.entries key entry.resident.person { <Row entry={entry}/> }
     </ul>
     if game.puzzle_index < 2 { <Primer/> }
-    <Hint key={game.puzzle.id} line={game.puzzle.hint}/>
+    <Advice key={game.puzzle.id} line={game.puzzle.hint}/>
   </section>
 }
 

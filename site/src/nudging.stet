@@ -1,0 +1,49 @@
+// The nudge that the player has asked for, which lasts until the plans change.
+import ./game
+import ./rules/change { Change }
+import ./rules/nudge { Nudge }
+import ./rules/schedule { Schedule }
+import ./rules/solutions { scheduled, solutions }
+import ./steering
+
+data Offer { plans: Schedule, nudge: Nudge, is_shown: Bool = false }
+
+var offer: Offer? = none
+
+pub live current: Nudge? = @offer?.nudge
+
+// The change that's drawn, once the player has asked to see it.
+pub live suggestion: Change? = if @offer is some(it) and it.is_shown {
+  it.nudge.change()
+} else {
+  none
+}
+
+// A nudge is never left over from other plans, or from another morning.
+tested claim if @offer is some(it) { it.plans == game.schedule }
+
+pub fn ask() {
+  // Another finger may be in the middle of a drag, whose plans could still be abandoned.
+  steering.put_back()
+  game.settle()
+  if @offer is not none { return }
+  solution = scheduled(game.puzzle_index, solutions[game.puzzle_index])
+  @offer = Offer {
+    plans: game.schedule,
+    nudge: Nudge.of(game.schedule, solution, game.recipes.walkable),
+  }
+}
+
+pub fn show() {
+  asked = @offer else return
+  change = asked.nudge.change() else return
+  @offer = Offer { ..asked, is_shown: true }
+  game.select(change.person())
+}
+
+pub fn use_it() {
+  change = @suggestion else return
+  game.adopt(change.plans)
+}
+
+pub fn dismiss() { @offer = none }

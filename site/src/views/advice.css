@@ -1,0 +1,25 @@
+.advice { margin: auto 0 -0.4rem; padding-top: 0.3rem; font-size: 0.85rem; outline: none; }
+
+.hint {
+  --portrait-size: 1.3rem;
+  display: flex;
+  flex-wrap: wrap;
+  align-items: center;
+  gap: 0 0.4rem;
+  margin-left: -0.5rem;
+}
+
+.hint :is(p, span) { display: flex; flex-wrap: wrap; align-items: center; gap: 0.25rem; }
+.advice .hint p { padding-left: 0.5rem; }
+
+.nudge {
+  display: grid;
+  grid-template-columns: minmax(0, 1fr) auto;
+  align-items: center;
+  gap: 0.35rem 0.6rem;
+  margin-block: 0.3rem 0.4rem;
+  padding: 0.5rem 0.6rem;
+  border-radius: 10px;
+  background: var(--inset);
+  line-height: 1.3;
+}

@@ -1,0 +1,74 @@
+// Help for a player who's stuck: hints, which name the people, and nudges, which name a walk.
+import icons { Icon }
+import ../game
+import ../nudging
+import ../rules/change { Change }
+import ../rules/nudge { Nudge }
+import ../rules/person { Person }
+import ../rules/puzzle { clock_time }
+import ./figures { Portrait }
+
+// Each press of "Hint" gives away one more person in a winning line.
+pub view Advice(line: [Person]) {
+  var shown = 0
+
+  // It keeps the focus if a nudge's button goes while it has it.
+  <footer class="advice" tabindex="-1">
+    <div class="hint">
+      <button class="ghost small" disabled={@shown == line.size} on.click={@shown += 1}>
+        <Icon name={icons.lightbulb}/>"Hint"
+      </button>
+      <button id="nudge" class="ghost small" on.click={nudging.ask()}>
+        <Icon name={icons.footprints}/>"Nudge"
+      </button>
+      <p aria-live="polite">
+        if @shown > 0 {
+          "Try Bruno "
+          for person in line[..@shown] {
+            <span>"→ " <Portrait person={person}/>"{person.title} "</span>
+          }
+          if @shown == line.size { "→ Viola" } else { "→ …" }
+        }
+      </p>
+    </div>
+    <div aria-live="polite">
+      if nudging.current is some(nudge) { <Offer nudge={nudge}/> }
+    </div>
+  </footer>
+}
+
+view Offer(nudge: Nudge) {
+  fn use_it() {
+    nudging.use_it()
+    Window.focus("nudge")
+  }
+
+  <div class="nudge">
+    <p>{finding(nudge)}</p>
+    if nudge.change() is not none {
+      <button class="small" on.click={nudging.show()}>"Show me"</button>
+    }
+    if nudging.suggestion is some(change) {
+      <p>{instruction(change)}</p>
+      <button class="primary small" on.click={use_it()}>"Use it"</button>
+    }
+  </div>
+}
+
+fn finding(nudge: Nudge) -> Text {
+  match nudge {
+    :plans_win => "These plans win. Play the morning."
+    :one_walk(change) => "Changing one walk can win. Look at {change.person().title}’s."
+    :two_walks(change) => "Changing two walks can win. Start with {change.person().title}’s."
+    :way_to_go(change) => "There’s a way to go yet. Start with {change.person().title}’s."
+  }
+}
+
+fn instruction(change: Change) -> Text {
+  start = "Have {change.person().title} leave at {clock_time(change.entry().plan.departure)}"
+  match change.stops(game.schedule) {
+    :kept => "{start}."
+    :no_stops => "{start}, with no stops."
+    :one_stop => "{start}, with one stop, where it’s marked."
+  }
+}
