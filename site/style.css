@@ -10,6 +10,7 @@
   --paper: light-dark(#fffdf7, #2a2532);
   --inset: light-dark(#f6eedd, #201c27);
   --rule: light-dark(#e4d7bd, #463e52);
+  --highlight: #ffe14d;
   --right: light-dark(#24743f, #7ed69a);
   --wrong: light-dark(#bf3226, #ff9187);
 }

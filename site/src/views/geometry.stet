@@ -48,6 +48,13 @@ pub fn in_lane(person: Person, spot: Spot) -> Point {
   Point { x: middle.x + lane(person), y: middle.y + lane(person) }
 }
 
+// A suggested walk keeps to the other side of the street from the person's present one.
+pub fn beside_lane(person: Person, spot: Spot) -> Point {
+  usual = in_lane(person, spot)
+  shift = if lane(person) > 0.0 { -17.0 } else { 17.0 }
+  Point { x: usual.x + shift, y: usual.y + shift }
+}
+
 // The tile at a point that's given as fractions of the picture, or the nearest if it's outside.
 pub fn spot_at(across: F64, down: F64) -> Spot {
   Spot {

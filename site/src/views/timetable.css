@@ -61,6 +61,7 @@ div.who { grid-row: span 2; }
 input {
   --bar-width: calc(100cqw * var(--outdoors) / var(--minutes));
   --bar: repeating-linear-gradient(to right, #fffc 0 2px, #0000 2px 5px) center / 12px 9px no-repeat var(--coat);
+  position: relative;
   display: block;
   width: 100%;
   height: 1.7rem;

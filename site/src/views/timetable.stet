@@ -2,12 +2,14 @@
 import icons
 import ../game
 import ../morning
+import ../nudging
 import ../rules/person { Person }
 import ../rules/puzzle { clock_time }
 import ../rules/schedule { Entry }
 import ./advice { Advice }
 import ./figures { Portrait }
 import ./help { Primer }
+import ./suggestion { SuggestedBar }
 import ./tool { Tool }
 
 pub view Timetable() {
@@ -81,6 +83,7 @@ view Departure(entry: Entry) {
   live outing = entry.outing
 
   <div class="track" style.--outdoors={@outing.path.size}>
+    if nudging.suggestion is some(change) and change.person() == @person { <SuggestedBar change={change}/> }
     <input
       type="range"
       aria-label="{@person.title} leaves at"

@@ -2,11 +2,13 @@
 import ../game
 import ../jukebox
 import ../morning
+import ../nudging
 import ../rules/town { Spot }
 import ../steering
 import ./geometry
 import ./ovation { FlyingNotes }
 import ./scenery { Scenery }
+import ./suggestion { SuggestedStop, SuggestedWalk }
 import ./townsfolk { Townsfolk }
 import ./walks { Stops, Walks }
 
@@ -41,9 +43,13 @@ pub view TownMap() {
         rx="14"
       />
     }
-    <g class="plans" class.faint={morning.phase == :playing}><Walks/></g>
+    <g class="plans" class.faint={morning.phase == :playing}>
+      if nudging.suggestion is some(change) { <SuggestedWalk change={change}/> }
+      <Walks/>
+    </g>
     <Townsfolk/>
     if morning.phase != :playing { <Stops/> }
+    if nudging.suggestion is some(change) { <SuggestedStop change={change}/> }
     if jukebox.is_reciting { <FlyingNotes/> }
   </svg>
 }
