@@ -3,6 +3,7 @@ import extra/undo
 import ./morning
 import ./nudging
 import ./progress
+import ./rules/attempt { Attempt, is_untouched }
 import ./rules/diagnosis { Recipes }
 import ./rules/errand { Plan }
 import ./rules/family { Family, Lineage, Member }
@@ -16,7 +17,7 @@ const recipes_by_puzzle = puzzles.all.map(Recipes.of)
 
 pub var puzzle_index = progress.last_opened_index()
 var settled = progress.load(puzzles.all[@puzzle_index])
-var history = undo.History<Schedule>.new(max_steps: 200)
+var history = undo.History<Attempt>.new(max_steps: 200)
 
 // What the plans will be if the drags that are under way are finished.
 var draft: Schedule? = none
@@ -28,19 +29,21 @@ pub var selected = Person.bruno
 var heard = Set<Lineage>()
 
 pub live puzzle = puzzles.all[@puzzle_index]
-pub live schedule = @draft else @settled
+pub live schedule = @draft else @settled.plans
 pub live family = Family.of(@schedule)
 pub live recipes = recipes_by_puzzle[@puzzle_index]
 pub live can_undo = @history.can_undo()
 pub live can_redo = @history.can_redo()
-pub live is_untouched = @settled.entries.all(entry => entry.plan == Plan {})
+pub live is_nudged = @settled.is_nudged
+pub live can_start_over = @is_nudged or not is_untouched(@settled.plans)
 pub live selected_entry: Entry = @schedule.entry(@selected) else panic("a stranger is selected")
 
 // The proof that a wrong tune has a culprit needs the plans and the recipes to be of one puzzle.
 tested claim @schedule.puzzle.id == @puzzle.id
 
 // A reload would bring back just these plans, whatever other tabs have done.
-tested claim @settled == progress.load(@puzzle)
+tested claim @settled.plans == progress.load(@puzzle).plans
+tested claim @is_nudged == progress.load(@puzzle).is_nudged
 
 pub fn open(index: Int) {
   if index == @puzzle_index { return }
@@ -80,9 +83,9 @@ pub fn try_out(person: Person, plan: Plan) {
 // Keeps the draft, as one step to undo.
 pub fn settle() {
   changed = @draft.take() else return
-  if changed == @settled { return }
+  if changed == @settled.plans { return }
   @history.record(@settled)
-  keep(changed)
+  keep(Attempt(changed, @is_nudged))
 }
 
 pub fn drop_draft() {
@@ -96,41 +99,48 @@ fn abandon_drag() {
 
 pub fn start_over() {
   @history.record(@settled)
-  switch_to(Schedule(@puzzle))
+  switch_to(@settled.started_over())
 }
+
+pub fn note_nudged() { keep(@settled.nudged()) }
 
 // Takes up the plans that a nudge has shown, as one step to undo.
 pub fn adopt(plans: Schedule) {
   @history.record(@settled)
-  switch_to(plans)
+  switch_to(Attempt(plans, @is_nudged))
 }
 
 pub fn undo_change() {
   var earlier = copy @settled
-  if @history.undo(edit earlier) { switch_to(earlier) }
+  if @history.undo(edit earlier) { switch_to(@settled.undone_to(earlier)) }
 }
 
 pub fn redo_change() {
   var later = copy @settled
-  if @history.redo(edit later) { switch_to(later) }
+  if @history.redo(edit later) { switch_to(@settled.redone_to(later)) }
 }
 
-fn switch_to(plans: Schedule) {
+fn switch_to(next: Attempt) {
   abandon_drag()
   nudging.dismiss()
   morning.interrupt()
-  keep(plans)
+  keep(next)
 }
 
-fn keep(plans: Schedule) {
-  before = replace(edit @settled, plans)
-  progress.save(before, plans)
+fn keep(next: Attempt) {
+  before = replace(edit @settled, next)
+  progress.save(before, next)
 }
 
 // Takes up another tab's changes to this morning. Undo would erase them, so it starts afresh.
 pub fn catch_up() {
   saved = progress.load(@puzzle)
-  if saved == @settled { return }
+  was_started_over = @is_nudged and not saved.is_nudged
+  if saved.plans == @settled.plans and not was_started_over {
+    if saved.is_nudged { @settled = @settled.nudged() }
+    return
+  }
+
   abandon_drag()
   nudging.dismiss()
   morning.interrupt()

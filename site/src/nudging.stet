@@ -21,6 +21,7 @@ pub live suggestion: Change? = if @offer is some(it) and it.is_shown {
 
 // A nudge is never left over from other plans, or from another morning.
 tested claim if @offer is some(it) { it.plans == game.schedule }
+tested claim if @suggestion is not none { game.is_nudged }
 
 pub fn ask() {
   // Another finger may be in the middle of a drag, whose plans could still be abandoned.
@@ -39,6 +40,7 @@ pub fn show() {
   change = asked.nudge.change() else return
   @offer = Offer { ..asked, is_shown: true }
   game.select(change.person())
+  game.note_nudged()
 }
 
 pub fn use_it() {

@@ -74,3 +74,5 @@ pub fn take_nudge(tab: BrowserTab) -> List<Text> {
   tab.click("Use it")
   said
 }
+
+pub fn is_nudged(tab: BrowserTab) -> Bool { tab.is_visible("Nudged") }

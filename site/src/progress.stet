@@ -4,6 +4,7 @@ import storage
 import ./game
 import ./jukebox
 import ./morning
+import ./rules/attempt { Attempt, is_untouched }
 import ./rules/errand { Plan }
 import ./rules/puzzle { Puzzle }
 import ./rules/puzzles
@@ -13,11 +14,15 @@ import ./rules/schedule { Schedule }
 data Progress {
   last_opened: Text = "",
   solved: List<Text> = [],
+  nudged: List<Text> = [],
   plans: Map<Text, Map<Text, Plan>> = Map(),
   is_muted: Bool = false,
 }
 
 Progress is Json
+
+// The only things that change a morning's marks.
+type News = won(Text) | nudged(Text) | started_over(Puzzle)
 
 live saved = storage.slot("whistled-across-town", Progress {}, on.outside_change: catch_up())
 
@@ -26,26 +31,40 @@ fn catch_up() {
   jukebox.catch_up()
 }
 
-// A tab that was frozen may only learn what the others have saved when it saves something itself.
-fn change(make_change: pure fn(edit Progress)) {
-  write(make_change, none)
+fn change(make_change: pure fn(edit Progress)) { write(make_change, none) }
+
+// This is the only way to save, as app.stet claims.
+fn write(make_change: pure fn(edit Progress), news: News?) {
+  proved require if news is some(:won(id)) { morning.is_won and id == game.puzzle.id }
+
+  @saved.change(it => it.apply(make_change, news))
+
+  // A tab that was frozen may only learn what the others have saved when it saves something itself.
   catch_up()
 }
 
-// This is the only way to save, as app.stet claims.
-fn write(make_change: pure fn(edit Progress), won: Text?) {
-  proved require won is none or (morning.is_won and won == game.puzzle.id)
-
-  @saved.change(it => it.apply(make_change, won))
-}
-
-fn Progress.apply(edit self, make_change: pure fn(edit Progress), won: Text?) {
+fn Progress.apply(edit self, make_change: pure fn(edit Progress), news: News?) {
   // The solved mornings are those from before, and the one that's just been won. That has to be
   // proved of each `make_change` that's passed.
-  claim every id: Text { @solved.has(id) == ((old @solved).has(id) or won == id) }
+  claim every id: Text {
+    @solved.has(id) == ((old @solved).has(id) or news == :won(id))
+  }
 
   make_change(edit self)
-  if won is some(id) and not @solved.has(id) { @solved.push(id) }
+  latest = news else return
+  match latest {
+    :won(id) => add_once(edit @solved, id)
+    :nudged(id) => add_once(edit @nudged, id)
+
+    // Plans that another tab saved unnoticed are still there, and may have come from a nudge.
+    :started_over(puzzle) => if is_untouched(@plans_for(puzzle)) {
+      @nudged.retain(id => id != puzzle.id)
+    }
+  }
+}
+
+fn add_once(edit ids: List<Text>, id: Text) {
+  if not ids.has(id) { ids.push(id) }
 }
 
 pub live is_muted = @saved.value.is_muted
@@ -63,23 +82,35 @@ pub fn is_solved(puzzle: Puzzle) -> Bool { @saved.value.solved.has(puzzle.id) }
 pub fn note_solved(puzzle: Puzzle) {
   proved require morning.is_won and puzzle.id == game.puzzle.id
 
-  write(_ => {}, puzzle.id)
-  catch_up()
+  write(_ => {}, :won(puzzle.id))
 }
 
 // Saves only the plans that changed, since another tab may have newer ones for everyone else.
-pub fn save(before: Schedule, after: Schedule) {
-  changed = after.entries.filter(entry => not before.entries.has(entry))
-  change(it => {
-    edit plans = it.plans.get_or_insert(after.puzzle.id, Map())
+pub fn save(before: Attempt, after: Attempt) {
+  puzzle = after.plans.puzzle
+  changed = after.plans.entries.filter(entry => not before.plans.entries.has(entry))
+  news: News? = if after.is_nudged {
+    :nudged(puzzle.id)
+  } else if before.is_nudged {
+    :started_over(puzzle)
+  } else {
+    none
+  }
+
+  write(it => {
+    edit plans = it.plans.get_or_insert(puzzle.id, Map())
     for entry in changed { plans[entry.resident.person.name] = entry.plan }
-  })
+  }, news)
+}
+
+pub fn load(puzzle: Puzzle) -> Attempt {
+  Attempt(@saved.value.plans_for(puzzle), @saved.value.nudged.has(puzzle.id))
 }
 
 // A saved plan that can't be walked, as after a change to its map, is left out.
-pub fn load(puzzle: Puzzle) -> Schedule {
+fn Progress.plans_for(self, puzzle: Puzzle) -> Schedule {
   var schedule = Schedule(puzzle)
-  plans = @saved.value.plans.get(puzzle.id) else return schedule
+  plans = @plans.get(puzzle.id) else return schedule
   for resident in puzzle.setting.residents {
     plan = plans.get(resident.person.name) else continue
     schedule.set_plan(resident.person, plan) catch _ { continue }

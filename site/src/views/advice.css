@@ -23,3 +23,5 @@
   background: var(--inset);
   line-height: 1.3;
 }
+
+.nudge small { grid-column: span 2; font-size: 0.78rem; }

@@ -21,6 +21,7 @@ pub view Advice(line: [Person]) {
       <button id="nudge" class="ghost small" on.click={nudging.ask()}>
         <Icon name={icons.footprints}/>"Nudge"
       </button>
+      if game.is_nudged { <span class="badge">"Nudged"</span> }
       <p aria-live="polite">
         if @shown > 0 {
           "Try Bruno "
@@ -46,7 +47,11 @@ view Offer(nudge: Nudge) {
   <div class="nudge">
     <p>{finding(nudge)}</p>
     if nudge.change() is not none {
-      <button class="small" on.click={nudging.show()}>"Show me"</button>
+      <button class="small" aria-describedby="nudge-cost" on.click={nudging.show()}>"Show me"</button>
+      <small id="nudge-cost" class="muted">
+        "“Show me” makes this morning nudged. A win still solves it, but earns no tick until you "
+        "start over."
+      </small>
     }
     if nudging.suggestion is some(change) {
       <p>{instruction(change)}</p>

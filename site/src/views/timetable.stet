@@ -32,7 +32,7 @@ pub view Timetable() {
       <Tool
         label="Start over"
         icon={icons.eraser}
-        disabled={game.is_untouched}
+        disabled={not game.can_start_over}
         on.click={game.start_over()}
       />
     </header>

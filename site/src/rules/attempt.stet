@@ -1,0 +1,26 @@
+// Where a player has got to in one morning, which is what Undo and Redo step between.
+import ./errand { Plan }
+import ./schedule { Schedule }
+
+// `is_fresh_start` says that the step which led here was "Start over".
+pub type Attempt { pub readonly plans: Schedule, pub readonly is_nudged: Bool, is_fresh_start: Bool = false }
+  claim if @is_fresh_start { is_untouched(@plans) }
+
+pub fn is_untouched(plans: Schedule) -> Bool { plans.entries.all(entry => entry.plan == Plan {}) }
+
+pub fn Attempt.new(plans: Schedule, is_nudged: Bool) -> Attempt { Attempt { plans, is_nudged } }
+
+pub fn Attempt.nudged(self) -> Attempt { Attempt { ..self, is_nudged: true } }
+
+pub fn Attempt.started_over(self) -> Attempt {
+  Attempt { plans: Schedule(@plans.puzzle), is_nudged: false, is_fresh_start: true }
+}
+
+// "Show me" isn't a step, so going back past it doesn't take it back.
+pub fn Attempt.undone_to(self, earlier: Attempt) -> Attempt {
+  Attempt { ..earlier, is_nudged: earlier.is_nudged or @is_nudged }
+}
+
+pub fn Attempt.redone_to(self, later: Attempt) -> Attempt {
+  Attempt { ..later, is_nudged: later.is_nudged or (@is_nudged and not later.is_fresh_start) }
+}
