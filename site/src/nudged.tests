@@ -1,8 +1,15 @@
-// A morning's being nudged, through Undo and Redo, reloads and other tabs.
-import test_tabs { css }
-import ./player { is_nudged, nudge_in, open_morning, show_nudge, take_nudge, times }
+// A morning's being nudged, through Undo, reloads and other tabs, and what a win earns then.
+import test_tabs { BrowserTab, css }
+import ./player {
+  Silent, is_nudged, nudge_in, open_morning, play_through, show_nudge, skip_through, take_nudge,
+  times,
+}
+import ./rules/puzzles
+import ./sound/speaker { Speaker }
 
-with test_tabs
+with test_tabs, Speaker = Silent {}
+
+fn marks(tab: BrowserTab) -> List<Text> { tab.texts(css("[role=tab] .solved")) }
 
 test "hints and a nudge's first sentence are free, and the cost of Show me is told first" {
   tab = open_morning(1)
@@ -85,4 +92,57 @@ test "Start over in a tab that missed a nudge's plan leaves that plan nudged" {
   expect times(tab, :pip) == "7:03 to 7:13" and is_nudged(tab)
   tab.click("Start over")
   expect times(tab, :pip) == "7:00 to 7:10" and not is_nudged(tab)
+}
+
+test "a win while nudged has its own mark, and a later win earns a tick that's never lost" {
+  set_time_limit(2m)
+  tab = open_morning(1)
+  show_nudge(tab)
+  tab.type("Pip leaves at", "5")
+  tab.reload()
+  play_through(tab)
+  expect marks(tab) == [", solved with a nudge"] and tab.count(css(".with-nudge")) == 1
+  for control in ["Start over", "Undo"] { tab.click(control) }
+  skip_through(tab)
+  expect marks(tab) == [", solved with a nudge"]
+
+  for control in ["Start over", "Nudge"] { tab.click(control) }
+  expect marks(tab) == [", solved with a nudge"]
+  tab.type("Pip leaves at", "3")
+  skip_through(tab)
+  expect marks(tab) == [", solved"] and tab.count(css(".with-nudge")) == 0
+
+  tab.click("Start over")
+  _ = take_nudge(tab)
+  skip_through(tab)
+  tab.reload()
+  expect marks(tab) == [", solved"]
+}
+
+test "a morning that was solved before there were nudges keeps its tick" {
+  tab = open_morning(1)
+  tab.store(:local, "whistled-across-town", `{"solved": ["lamb"]}`)
+  _ = take_nudge(tab)
+  skip_through(tab)
+  expect marks(tab) == [", solved"]
+}
+
+test "a win earns no tick in a tab that missed another's Show me, or its Start over" {
+  tab = open_morning(1)
+  is_nudged_here = each(true, false)
+  if is_nudged_here { show_nudge(tab) }
+  tab.type("Pip leaves at", "3")
+  missed = if is_nudged_here { `{}` } else { `{"nudged": ["lamb"]}` }
+  tab.store(:local, "whistled-across-town", missed, is_heard: false)
+  skip_through(tab)
+  expect marks(tab) == [", solved with a nudge"]
+}
+
+test "a morning that's solved with a nudge counts toward having every song" {
+  tab = open_morning(1)
+  others = puzzles.all[1..].map(puzzle => `"` + puzzle.id + `"`).join(", ")
+  tab.store(:local, "whistled-across-town", `{"solved": [` + others + `]}`)
+  _ = take_nudge(tab)
+  skip_through(tab)
+  expect tab.has_text(css(".ovation"), "every song")
 }

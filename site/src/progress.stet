@@ -13,7 +13,9 @@ import ./rules/schedule { Schedule }
 // Puzzles are known here by their ids, and people by their names.
 data Progress {
   last_opened: Text = "",
+  // These have the tick.
   solved: List<Text> = [],
+  solved_with_nudge: List<Text> = [],
   nudged: List<Text> = [],
   plans: Map<Text, Map<Text, Plan>> = Map(),
   is_muted: Bool = false,
@@ -22,7 +24,7 @@ data Progress {
 Progress is Json
 
 // The only things that change a morning's marks.
-type News = won(Text) | nudged(Text) | started_over(Puzzle)
+type News = won(Text) | won_while_nudged(Text) | nudged(Text) | started_over(Puzzle)
 
 live saved = storage.slot("whistled-across-town", Progress {}, on.outside_change: catch_up())
 
@@ -35,7 +37,11 @@ fn change(make_change: pure fn(edit Progress)) { write(make_change, none) }
 
 // This is the only way to save, as app.stet claims.
 fn write(make_change: pure fn(edit Progress), news: News?) {
-  proved require if news is some(:won(id)) { morning.is_won and id == game.puzzle.id }
+  proved require match news {
+    some(:won(id)) => morning.is_won and id == game.puzzle.id and not game.is_nudged
+    some(:won_while_nudged(id)) => morning.is_won and id == game.puzzle.id
+    else => true
+  }
 
   @saved.change(it => it.apply(make_change, news))
 
@@ -44,16 +50,24 @@ fn write(make_change: pure fn(edit Progress), news: News?) {
 }
 
 fn Progress.apply(edit self, make_change: pure fn(edit Progress), news: News?) {
-  // The solved mornings are those from before, and the one that's just been won. That has to be
-  // proved of each `make_change` that's passed.
+  // The ticks are those from before, and one for a win that no tab knows to be nudged. Any other
+  // win gets the other mark. That has to be proved of each `make_change` that's passed.
   claim every id: Text {
-    @solved.has(id) == ((old @solved).has(id) or news == :won(id))
+    @solved.has(id) == ((old @solved).has(id) or (news == :won(id) and not (old @nudged).has(id)))
+  }
+
+  claim every id: Text {
+    @solved_with_nudge.has(id)
+      == ((old @solved_with_nudge).has(id)
+        or news == :won_while_nudged(id)
+        or (news == :won(id) and (old @nudged).has(id)))
   }
 
   make_change(edit self)
   latest = news else return
   match latest {
-    :won(id) => add_once(edit @solved, id)
+    :won(id) if not @nudged.has(id) => add_once(edit @solved, id)
+    :won(id) | :won_while_nudged(id) => add_once(edit @solved_with_nudge, id)
     :nudged(id) => add_once(edit @nudged, id)
 
     // Plans that another tab saved unnoticed are still there, and may have come from a nudge.
@@ -77,12 +91,16 @@ pub fn last_opened_index() -> Int {
 
 pub fn note_opened(puzzle: Puzzle) { change(it => it.last_opened = puzzle.id) }
 
-pub fn is_solved(puzzle: Puzzle) -> Bool { @saved.value.solved.has(puzzle.id) }
+pub fn has_tick(puzzle: Puzzle) -> Bool { @saved.value.solved.has(puzzle.id) }
+
+pub fn is_solved(puzzle: Puzzle) -> Bool {
+  has_tick(puzzle) or @saved.value.solved_with_nudge.has(puzzle.id)
+}
 
 pub fn note_solved(puzzle: Puzzle) {
   proved require morning.is_won and puzzle.id == game.puzzle.id
 
-  write(_ => {}, :won(puzzle.id))
+  write(_ => {}, if game.is_nudged { :won_while_nudged(puzzle.id) } else { :won(puzzle.id) })
 }
 
 // Saves only the plans that changed, since another tab may have newer ones for everyone else.

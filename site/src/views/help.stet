@@ -75,4 +75,20 @@ view Rules() {
       "in time. The music works, and the map is the trouble."
     </li>
   </ul>
+  <h3>"Hints and nudges"</h3>
+  <ul>
+    <li>"“Hint” names the people in one winning line. It’s free."</li>
+    <li>
+      "“Nudge” looks at your plans, and says whose walk to change. That’s free too. It tries every "
+      "departure, with a walker’s present stops, no stops or just one stop."
+    </li>
+    <li>
+      "“Show me” draws the suggested walk in dashes on yellow, and “Use it” makes the change. One "
+      "nudge after another will always get you to a win."
+    </li>
+    <li>
+      "“Show me” makes the morning nudged. A win then solves it, but its tab gets footprints in "
+      "place of the tick. To earn the tick, press “Start over” and win without “Show me”."
+    </li>
+  </ul>
 }

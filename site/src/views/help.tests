@@ -29,3 +29,10 @@ test "the rules say which way is taken, and what the tree's labels mean" {
   expect tab.has_text(role(:dialog), "“On course” means")
   expect tab.has_text(role(:dialog), "“No way through” means")
 }
+
+test "the rules explain nudges, and what they cost" {
+  tab = open_morning(1)
+  tab.click("How to play")
+  expect tab.has_text(role(:dialog), "present stops, no stops or just one stop")
+  expect tab.has_text(role(:dialog), "“Show me” makes the morning nudged.")
+}

@@ -44,6 +44,7 @@ em { color: var(--primary-text); font-weight: 400; }
   font-size: 0.65rem;
 }
 
+.with-nudge { background: #cfe0f3; color: #1d3557; }
 .tools { display: flex; }
 
 @media (width < 72rem) {

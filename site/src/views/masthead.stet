@@ -24,9 +24,13 @@ pub view Masthead() {
     >
       view label(index) {
         <span class="sr-only">"Morning "</span> "{index + 1}"
-        if progress.is_solved(puzzles.all[index]) {
+        if progress.has_tick(puzzles.all[index]) {
           <span class="solved">
             <Icon name={icons.check}/><span class="sr-only">", solved"</span>
+          </span>
+        } else if progress.is_solved(puzzles.all[index]) {
+          <span class="solved with-nudge">
+            <Icon name={icons.footprints}/><span class="sr-only">", solved with a nudge"</span>
           </span>
         }
       }
