@@ -12,6 +12,8 @@
 .hint :is(p, span) { display: flex; flex-wrap: wrap; align-items: center; gap: 0.25rem; }
 .advice .hint p { padding-left: 0.5rem; }
 
+.badge { border-radius: 1rem; background: var(--highlight); color: #3a2a10; font-size: 0.75rem; }
+
 .nudge {
   display: grid;
   grid-template-columns: minmax(0, 1fr) auto;

@@ -13,12 +13,12 @@ pub view Advice(line: [Person]) {
   var shown = 0
 
   // It keeps the focus if a nudge's button goes while it has it.
-  <footer class="advice" tabindex="-1">
+  <footer id="advice" class="advice" tabindex="-1">
     <div class="hint">
       <button class="ghost small" disabled={@shown == line.size} on.click={@shown += 1}>
         <Icon name={icons.lightbulb}/>"Hint"
       </button>
-      <button id="nudge" class="ghost small" on.click={nudging.ask()}>
+      <button id="nudge" class="ghost small" on.click={ask()}>
         <Icon name={icons.footprints}/>"Nudge"
       </button>
       if game.is_nudged { <span class="badge">"Nudged"</span> }
@@ -38,16 +38,27 @@ pub view Advice(line: [Person]) {
   </footer>
 }
 
-view Offer(nudge: Nudge) {
-  fn use_it() {
-    nudging.use_it()
-    Window.focus("nudge")
-  }
+// The errands are often taller than the screen, so new words could appear below its foot.
+fn ask() {
+  nudging.ask()
+  Window.scroll_into_view("advice")
+}
 
+fn show() {
+  nudging.show()
+  Window.scroll_into_view("advice")
+}
+
+fn use_it() {
+  nudging.use_it()
+  Window.focus("nudge")
+}
+
+view Offer(nudge: Nudge) {
   <div class="nudge">
     <p>{finding(nudge)}</p>
     if nudge.change() is not none {
-      <button class="small" aria-describedby="nudge-cost" on.click={nudging.show()}>"Show me"</button>
+      <button class="small" aria-describedby="nudge-cost" on.click={show()}>"Show me"</button>
       <small id="nudge-cost" class="muted">
         "“Show me” makes this morning nudged. A win still solves it, but earns no tick until you "
         "start over."
