@@ -44,13 +44,14 @@ pub fn all_to(plans: Schedule) -> List<Change> {
   found.sorted_by(change => preference(plans, change))
 }
 
-fn at_each_departure(plans: Schedule, place: Int, stops: [Spot]) -> List<Change> {
-  var found = List<Change>()
-  for departure in 0..=plans.puzzle.deadline {
-    found.push(Change.of(plans, place, Plan { departure, stops: copy stops }) else break)
-  }
-
-  found
+fn at_each_departure(before: Schedule, place: Int, stops: [Spot]) -> List<Change> {
+  earliest = Change.of(before, place, Plan { stops }) else return []
+  latest = before.puzzle.deadline - earliest.entry().outing.duration()
+  List.filled_by(latest + 1, departure => {
+    var plans = earliest.plans
+    plans.set_departure(place, departure)
+    Change { place, plans }
+  })
 }
 
 // The least is preferred.

@@ -6,15 +6,15 @@ import ./errand { Outing }
 import ./family { Lineage }
 import ./schedule { Schedule }
 
-// A lineage, with people known by their places in the errands.
-type Line = List<Int>
+// Whom each person learns from, with people known by their places in the errands.
+type Teachers = List<Int?>
 
 // The first change that wins along with another walker's, and that other change. `lineages` are the
 // ones that bring Viola her melody.
 pub fn first_pair(plans: Schedule, changes: [Change], lineages: [Lineage]) -> (Change, Change)? {
   people = plans.entries.map(entry => entry.resident.person)
   lines = lineages.map(lineage => {
-    lineage.map(person => people.find(person) else panic("a stranger is in the line"))
+    people.map(person => people.find(try lineage.get((try lineage.find(person)) - 1)))
   })
 
   distinct = first_for_each_walk(changes)
@@ -46,32 +46,33 @@ fn first_for_each_walk(changes: [Change]) -> List<Change> {
   firsts.values()
 }
 
-fn follows_any(outings: [Outing], deadline: Int, lines: [Line]) -> Bool {
-  teachers = teachers_in(outings, deadline)
-  lines.any(line => {
-    for i in 1..line.size {
-      if teachers[line[i]] != line[i - 1] { return false }
-    }
-
-    true
-  })
-}
-
-// Whom each person has learned from by the time that Viola has a tune. She's the last of them.
-fn teachers_in(outings: [Outing], deadline: Int) -> List<Int?> {
-  var teachers = List<Int?>.filled(outings.size, none), whistlers: List<Int> = [0]
+// Whether the tune reaches Viola, who's the last, by one of these lines.
+fn follows_any(outings: [Outing], deadline: Int, lines: [Teachers]) -> Bool {
+  var teachers = Teachers.filled(outings.size, none), whistlers: List<Int> = [0]
   for minute in 0..=deadline {
     count = whistlers.size
     for hearer in 1..outings.size {
       if teachers[hearer] is not none { continue }
       teachers[hearer] = nearest(outings, whistlers[..count], hearer, minute) else continue
+
+      // Most pairs spoil every line within a few minutes.
+      if lines.all(line => is_spoiled(line, teachers)) { return false }
+      if hearer == outings.size - 1 { return true }
       whistlers.push(hearer)
     }
-
-    if teachers[outings.size - 1] is not none { break }
   }
 
-  teachers
+  false
+}
+
+fn is_spoiled(line: Teachers, teachers: Teachers) -> Bool {
+  for place, wanted in line {
+    if wanted is not none and teachers[place] is not none and teachers[place] != wanted {
+      return true
+    }
+  }
+
+  false
 }
 
 fn nearest(outings: [Outing], whistlers: [Int], hearer: Int, minute: Int) -> Int? {

@@ -112,3 +112,12 @@ pub fn Schedule.set_plan(edit self, person: Person, plan: Plan) {
   place = @entries.find_where(entry => entry.resident.person == person) else return
   @entries[place] = entry_for(@puzzle, @entries[place].resident, plan)
 }
+
+// This is far quicker than `set_plan`, which has to find the way again.
+pub fn Schedule.set_departure(edit self, place: Int, departure: Int) {
+  require 0 <= place < @entries.size and @entries[place].resident.destination is not none
+  require 0 <= departure <= @puzzle.deadline - @entries[place].outing.duration()
+
+  @entries[place].plan.departure = departure
+  @entries[place].outing.departure = departure
+}
