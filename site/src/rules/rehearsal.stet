@@ -49,7 +49,7 @@ fn first_for_each_walk(changes: [Change]) -> List<Change> {
 // Whether the tune reaches Viola, who's the last, by one of these lines.
 fn follows_any(outings: [Outing], deadline: Int, lines: [Teachers]) -> Bool {
   var teachers = Teachers.filled(outings.size, none), whistlers: List<Int> = [0]
-  for minute in 0..=deadline {
+  for minute in outings[0].departure..=deadline {
     count = whistlers.size
     for hearer in 1..outings.size {
       if teachers[hearer] is not none { continue }
