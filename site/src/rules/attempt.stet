@@ -3,7 +3,11 @@ import ./errand { Plan }
 import ./schedule { Schedule }
 
 // `is_fresh_start` says that the step which led here was "Start over".
-pub type Attempt { pub readonly plans: Schedule, pub readonly is_nudged: Bool, is_fresh_start: Bool = false }
+pub type Attempt {
+  pub readonly plans: Schedule,
+  pub readonly is_nudged: Bool,
+  is_fresh_start: Bool = false,
+}
   claim if @is_fresh_start { is_untouched(@plans) }
 
 pub fn is_untouched(plans: Schedule) -> Bool { plans.entries.all(entry => entry.plan == Plan {}) }

@@ -20,7 +20,9 @@ pub fn fewest_walks(plans: Schedule) -> (Int, (Int, Plan)?)? {
   var untried = Map.of(choices, choice => ((choice.place, choice.outing), choice))
   for first in choices {
     if untried.swap_remove((first.place, first.outing)) is none { continue }
-    if untried.any((_, second) => second.place != first.place and wins_with(plans, [first, second])) {
+    if untried.any(
+      (_, second) => second.place != first.place and wins_with(plans, [first, second])
+    ) {
       return (2, (first.place, first.plan))
     }
   }

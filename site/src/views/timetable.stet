@@ -83,7 +83,9 @@ view Departure(entry: Entry) {
   live outing = entry.outing
 
   <div class="track" style.--outdoors={@outing.path.size}>
-    if nudging.suggestion is some(change) and change.person() == @person { <SuggestedBar change={change}/> }
+    if nudging.suggestion is some(change) and change.person() == @person {
+      <SuggestedBar change={change}/>
+    }
     <input
       type="range"
       aria-label="{@person.title} leaves at"
