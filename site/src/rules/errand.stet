@@ -1,6 +1,6 @@
 // Turns what the player asks of one person into where that person is at each minute.
 import json { Json }
-import ./town { Spot, Town }
+import ./town { Spot, Town, has_one_best_way }
 
 // The two doorsteps that a walk has to join, and the minute by which it has to be over.
 pub data Errand { from: Spot, to: Spot, deadline: Int }
@@ -124,4 +124,46 @@ proof fn stays_impossible(town: Town, from: Spot, goals: [Spot], count: Int) {
   claim every walk: List<Spot> { not is_tour(town, walk, from, goals) }
 
   if count < goals.size { stays_impossible(town, from, goals, count + 1) }
+}
+
+pub proof fn best_tour_is_a_tour(town: Town, walk: [Spot], from: Spot, goals: [Spot]) {
+  require is_best_tour(town, walk, from, goals)
+  decreases goals.size
+  claim is_tour(town, walk, from, goals)
+
+  if goals.size == 0 { return }
+  spec earlier = goals[..goals.size - 1]
+  prove every turn in 0..walk.size {
+    if is_best_tour(town, walk[..turn + 1], from, earlier) {
+      is_tour(town, walk[..turn + 1], from, earlier)
+    }
+  } by {
+    if is_best_tour(town, walk[..turn + 1], from, earlier) {
+      best_tour_is_a_tour(town, walk[..turn + 1], from, earlier)
+    }
+  }
+}
+
+pub proof fn has_one_best_tour(town: Town, one: [Spot], other: [Spot], from: Spot, goals: [Spot]) {
+  require is_best_tour(town, one, from, goals) and is_best_tour(town, other, from, goals)
+  require one.size <= Size.max_items() and other.size <= Size.max_items()
+  decreases goals.size
+  claim one == other
+
+  goal = goals.last() else return
+  spec earlier = goals[..goals.size - 1]
+  spec start = earlier.last() else from
+  prove every i in 0..one.size {
+    every j in 0..other.size {
+      if is_best_tour(town, one[..i + 1], from, earlier)
+          and is_best_tour(town, other[..j + 1], from, earlier)
+          and town.is_best_way(one[i..], start, goal)
+          and town.is_best_way(other[j..], start, goal) {
+        one == other
+      }
+    }
+  } by {
+    has_one_best_tour(town, one[..i + 1], other[..j + 1], from, earlier)
+    has_one_best_way(town, one[i..], other[j..], start, goal)
+  }
 }

@@ -7,7 +7,17 @@ import ./solutions { scheduled, solutions }
 import ./town { all_spots }
 
 expect solutions.size == puzzles.all.size
-expect solutions.all(moves => moves.all(it => it.plan.stops.size <= 1))
+
+// `nudges_always_win` takes this for granted.
+test "each morning's solution wins, with no more than one street as a stop on any walk" {
+  index = each(0..puzzles.all.size)
+  solution = scheduled(index, solutions[index])
+  expect wins(solution)
+  for entry in solution.entries {
+    expect entry.plan.stops.size <= 1
+    expect entry.plan.stops.all(stop => solution.puzzle.setting.town.is_street(stop))
+  }
+}
 
 // The solution, with some walkers given random plans of up to three stops.
 fn spoiled(index: Int, spoilers: Int, seed: u64) -> Schedule {

@@ -9,38 +9,42 @@ import ./schedule { Schedule }
 // Whom each person learns from, with people known by their places in the errands.
 type Teachers = List<Int?>
 
-// The first change that wins along with another walker's, and that other change. `lineages` are the
-// ones that bring Viola her melody.
-pub fn first_pair(plans: Schedule, changes: [Change], lineages: [Lineage]) -> (Change, Change)? {
+// The position of the first change that wins along with another walker's, and that other's.
+// `lineages` are the ones that bring Viola her melody.
+pub fn first_pair(plans: Schedule, changes: [Change], lineages: [Lineage]) -> (Int, Int)? {
+  claim if result is some((first, second)) {
+    changes.get(first)?.place != changes.get(second)?.place
+  }
+
   people = plans.entries.map(entry => entry.resident.person)
   lines = lineages.map(lineage => {
     people.map(person => people.find(try lineage.get((try lineage.find(person)) - 1)))
   })
 
   distinct = first_for_each_walk(changes)
-  walks = distinct.map(change => change.entry().outing)
   var outings = plans.entries.map(entry => entry.outing)
-  for i, first in distinct {
-    outings[first.place] = walks[i]
-    for j in i + 1..distinct.size {
-      place = distinct[j].place
-      if place == first.place { continue }
-      present = replace(edit outings[place], walks[j])
-      if follows_any(outings, plans.puzzle.deadline, lines) { return (first, distinct[j]) }
-      outings[place] = present
+  for done, first in distinct {
+    place = changes[first].place
+    outings[place] = changes[first].entry().outing
+    for second in distinct[done + 1..] {
+      other = changes[second]
+      if other.place == place { continue }
+      present = replace(edit outings[other.place], other.entry().outing)
+      if follows_any(outings, plans.puzzle.deadline, lines) { return (first, second) }
+      outings[other.place] = present
     }
 
-    outings[first.place] = plans.entries[first.place].outing
+    outings[place] = plans.entries[place].outing
   }
 
   none
 }
 
 // Many stops lead to the same walk.
-fn first_for_each_walk(changes: [Change]) -> List<Change> {
-  var firsts = Map<(Int, Outing), Change>()
-  for change in changes {
-    _ = firsts.get_or_insert((change.place, change.entry().outing), change)
+fn first_for_each_walk(changes: [Change]) -> List<Int> {
+  var firsts = Map<(Int, Outing), Int>()
+  for i, change in changes {
+    _ = firsts.get_or_insert((change.place, change.entry().outing), i)
   }
 
   firsts.values()

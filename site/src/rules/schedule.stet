@@ -1,5 +1,5 @@
 // Everyone's plans for one puzzle. A Schedule can only hold walks that keep the rules.
-import ./errand { Outing, Plan, is_best_tour, is_tour }
+import ./errand { Outing, Plan, best_tour_is_a_tour, has_one_best_tour, is_best_tour, is_tour }
 import ./person { Person }
 import ./puzzle { Puzzle, Resident }
 import ./town { Spot }
@@ -29,7 +29,8 @@ spec fn runs_errand(puzzle: Puzzle, entry: Entry) -> Bool {
 // Viola and Coco are at home from the first minute to the last.
 spec fn stays_put(puzzle: Puzzle, entry: Entry) -> Bool {
   if entry.resident.person is not (:viola | :coco) { return true }
-  entry.outing.departure == 0
+  entry.plan == Plan {}
+    and entry.outing.departure == 0
     and entry.outing.path.size == puzzle.deadline + 1
     and every spot in entry.outing.path { spot == entry.resident.home }
 }
@@ -120,4 +121,42 @@ pub fn Schedule.set_departure(edit self, place: Int, departure: Int) {
 
   @entries[place].plan.departure = departure
   @entries[place].outing.departure = departure
+}
+
+// Someone's stops decide their path.
+pub proof fn has_one_path(one: Schedule, other: Schedule, place: Int) {
+  require identical(one.puzzle, other.puzzle) and 0 <= place < one.entries.size
+  require one.entries[place].plan.stops == other.entries[place].plan.stops
+  claim one.entries[place].outing.path == other.entries[place].outing.path
+
+  spec entry = one.entries[place]
+  spec path = entry.outing.path
+  if entry.resident.destination is none { return }
+  has_one_best_tour(
+    one.puzzle.setting.town,
+    path,
+    other.entries[place].outing.path,
+    path[0],
+    entry.plan.stops + [path[path.size - 1]],
+  )
+}
+
+// Stops that someone has in some schedule are never refused them.
+pub proof fn stops_are_possible(plans: Schedule, place: Int) {
+  require 0 <= place < plans.entries.size
+  claim not is_impossible(
+    plans.puzzle,
+    plans.entries[place].resident,
+    plans.entries[place].plan.stops,
+  )
+
+  spec entry = plans.entries[place]
+  spec path = entry.outing.path
+  if entry.resident.destination is none { return }
+  best_tour_is_a_tour(
+    plans.puzzle.setting.town,
+    path,
+    path[0],
+    entry.plan.stops + [path[path.size - 1]],
+  )
 }

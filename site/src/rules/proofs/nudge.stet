@@ -1,0 +1,87 @@
+// Why nudges reach a win: each that has a way to go leaves one less difference from the solution.
+part of nudge
+
+proof fn win_within(plans: Schedule, solution: Schedule, lineages: [Lineage], count: Int) {
+  require is_solution(solution, plans) and differences(plans, solution) <= count
+  decreases count
+  claim nudges_win(plans, solution, lineages, count)
+
+  if differences(plans, solution) <= 1 { is_within_reach(plans, solution) }
+  if Nudge.of(plans, solution, lineages) returns nudge {
+    match nudge {
+      :plans_win => {}
+      :one_walk(change) => prove nudges_win(change.plans, solution, lineages, count - 1)
+      :two_walks(change) => last_nudge(change.plans, solution, lineages, count - 1)
+      :way_to_go(change) => win_within(change.plans, solution, lineages, count - 1)
+    }
+  }
+}
+
+proof fn last_nudge(plans: Schedule, solution: Schedule, lineages: [Lineage], count: Int) {
+  require one_change_can_win(plans) and count >= 1
+  claim nudges_win(plans, solution, lineages, count)
+
+  if Nudge.of(plans, solution, lineages) returns :one_walk(change) {
+    prove nudges_win(change.plans, solution, lineages, count - 1)
+  }
+}
+
+// Only a walker can differ from the solution, and only from their own entry in it.
+proof fn line_up(plans: Schedule, solution: Schedule) {
+  require identical(solution.puzzle, plans.puzzle)
+  claim every i, entry in plans.entries {
+    solution.entries.has(entry) == (solution.entries[i] == entry)
+  }
+
+  claim every i, entry in plans.entries {
+    if entry.resident.destination is none { solution.entries[i] == entry }
+  }
+}
+
+proof fn gets_nearer(plans: Schedule, solution: Schedule, change: Change) {
+  spec place = change.place
+
+  require is_solution(solution, plans) and keeps_the_rest(plans, change)
+  require change.entry().plan == solution.entries[place].plan
+    and plans.entries[place] != solution.entries[place]
+
+  claim is_change(plans, change)
+    and differences(change.plans, solution) == differences(plans, solution) - 1
+
+  line_up(plans, solution)
+  has_one_path(change.plans, solution, place)
+  prove change.entry() == solution.entries[place]
+  prove change.plans.entries == plans.entries.with_item_at(place, solution.entries[place])
+  count_with(
+    plans.entries,
+    place,
+    solution.entries[place],
+    entry => not solution.entries.has(entry),
+  )
+}
+
+proof fn is_within_reach(plans: Schedule, solution: Schedule) {
+  require is_solution(solution, plans) and differences(plans, solution) <= 1
+  claim if differences(plans, solution) == 0 { wins(plans) } else { one_change_can_win(plans) }
+
+  line_up(plans, solution)
+  count_range(plans.entries, entry => not solution.entries.has(entry))
+  place = plans.entries.find_where(entry => not solution.entries.has(entry)) else {
+    prove plans.entries == solution.entries and identical(plans, solution)
+    return
+  }
+
+  spec mended = plans.entries.with_item_at(place, solution.entries[place])
+  count_with(
+    plans.entries,
+    place,
+    solution.entries[place],
+    entry => not solution.entries.has(entry),
+  )
+  count_range(mended, entry => not solution.entries.has(entry))
+  prove every i, entry in plans.entries {
+    i == place or (mended[i] == entry and solution.entries[i] == entry)
+  }
+
+  prove is_change(plans, Change { place, plans: solution })
+}
