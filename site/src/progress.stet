@@ -63,6 +63,15 @@ fn Progress.apply(edit self, make_change: pure fn(edit Progress), news: News?) {
         or (news == :won(id) and (old @nudged).has(id)))
   }
 
+  // A morning is nudged from when that's saved until it's started over.
+  claim every id: Text {
+    if news is some(:started_over(puzzle)) and puzzle.id == id {
+      if @nudged.has(id) { (old @nudged).has(id) }
+    } else {
+      @nudged.has(id) == ((old @nudged).has(id) or news == :nudged(id))
+    }
+  }
+
   make_change(edit self)
   latest = news else return
   match latest {
@@ -105,6 +114,8 @@ pub fn note_solved(puzzle: Puzzle) {
 
 // Saves only the plans that changed, since another tab may have newer ones for everyone else.
 pub fn save(before: Attempt, after: Attempt) {
+  require before.may_lead_to(after)
+
   puzzle = after.plans.puzzle
   changed = after.plans.entries.filter(entry => not before.plans.entries.has(entry))
   news: News? = if after.is_nudged {

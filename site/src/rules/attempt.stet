@@ -22,9 +22,22 @@ pub fn Attempt.started_over(self) -> Attempt {
 
 // "Show me" isn't a step, so going back past it doesn't take it back.
 pub fn Attempt.undone_to(self, earlier: Attempt) -> Attempt {
+  claim if @is_nudged or earlier.is_nudged { result.is_nudged }
+
   Attempt { ..earlier, is_nudged: earlier.is_nudged or @is_nudged }
 }
 
 pub fn Attempt.redone_to(self, later: Attempt) -> Attempt {
+  claim @may_lead_to(result)
+  claim if later.is_nudged { result.is_nudged }
+
+  // Nobody gets out of being nudged and keeps any of their plans.
+  claim if @is_nudged and not result.is_nudged { is_untouched(result.plans) }
+
   Attempt { ..later, is_nudged: later.is_nudged or (@is_nudged and not later.is_fresh_start) }
+}
+
+// Only "Start over" clears being nudged.
+pub fn Attempt.may_lead_to(self, next: Attempt) -> Bool {
+  not @is_nudged or next.is_nudged or next.is_fresh_start
 }
