@@ -65,7 +65,6 @@ pub fn all_to(plans: Schedule) -> List<Change> {
 
   var found = List<Change>()
   for place, entry in plans.entries {
-    invariant every change in found { is_change(plans, change) }
     invariant every change: Change {
       if is_change(plans, change) and change.place < place { is_listed(change, found) }
     }
@@ -89,7 +88,6 @@ fn to_walker(plans: Schedule, place: Int) -> List<Change> {
   kept = at_each_departure(plans, place, plans.entries[place].plan.stops)
   var found = kept + at_each_departure(plans, place, [])
   for done, street in streets {
-    invariant every change in found { is_change(plans, change) }
     invariant every change: Change {
       if is_change(plans, change) and change.place == place {
         is_listed(change, found)

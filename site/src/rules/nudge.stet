@@ -112,8 +112,6 @@ pub proof fn nudges_keep_their_word(
   require identical(Nudge.of(plans, solution, lineages), nudge)
   claim if nudge is :one_walk(_) { nudges_win(plans, solution, lineages, 1) }
   claim if nudge is :two_walks(_) { nudges_win(plans, solution, lineages, 2) }
-
-  if nudge is :two_walks(change) { last_nudge(change.plans, solution, lineages, 1) }
 }
 
 // From any plans, it takes no more nudges than the morning has walkers.

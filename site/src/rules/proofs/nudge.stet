@@ -20,10 +20,6 @@ proof fn win_within(plans: Schedule, solution: Schedule, lineages: [Lineage], co
 proof fn last_nudge(plans: Schedule, solution: Schedule, lineages: [Lineage], count: Int) {
   require one_change_can_win(plans) and count >= 1
   claim nudges_win(plans, solution, lineages, count)
-
-  if Nudge.of(plans, solution, lineages) returns :one_walk(change) {
-    prove nudges_win(change.plans, solution, lineages, count - 1)
-  }
 }
 
 // Only a walker can differ from the solution, and only from their own entry in it.
@@ -50,14 +46,7 @@ proof fn gets_nearer(plans: Schedule, solution: Schedule, change: Change) {
 
   line_up(plans, solution)
   has_one_path(change.plans, solution, place)
-  prove change.entry() == solution.entries[place]
   prove change.plans.entries == plans.entries.with_item_at(place, solution.entries[place])
-  count_with(
-    plans.entries,
-    place,
-    solution.entries[place],
-    entry => not solution.entries.has(entry),
-  )
 }
 
 proof fn is_within_reach(plans: Schedule, solution: Schedule) {
@@ -69,18 +58,6 @@ proof fn is_within_reach(plans: Schedule, solution: Schedule) {
   place = plans.entries.find_where(entry => not solution.entries.has(entry)) else {
     prove plans.entries == solution.entries and identical(plans, solution)
     return
-  }
-
-  spec mended = plans.entries.with_item_at(place, solution.entries[place])
-  count_with(
-    plans.entries,
-    place,
-    solution.entries[place],
-    entry => not solution.entries.has(entry),
-  )
-  count_range(mended, entry => not solution.entries.has(entry))
-  prove every i, entry in plans.entries {
-    i == place or (mended[i] == entry and solution.entries[i] == entry)
   }
 
   prove is_change(plans, Change { place, plans: solution })

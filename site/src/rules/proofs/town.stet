@@ -89,8 +89,6 @@ proof fn counts_rise_slowly(town: Town, steps: Map<Spot, Int>, way: [Spot], at: 
   decreases at
   claim is_counted(steps, way[at], at)
 
-  prove town.can_step(way[0], way[1])
-
   if at > 0 { counts_rise_slowly(town, steps, way, at - 1) }
 }
 
@@ -130,15 +128,5 @@ pub proof fn has_one_best_way(town: Town, one: [Spot], other: [Spot], from: Spot
   require town.is_best_way(one, from, to) and town.is_best_way(other, from, to)
   claim one == other
 
-  prove is_as_good(one, other) and is_as_good(other, one)
-  prove every i in 0..one.size { one[i] == other[i] } by { never_part(town, one, other, i) }
-}
-
-proof fn never_part(town: Town, one: [Spot], other: [Spot], i: Int) {
-  require town.can_walk(one) and town.can_walk(other) and 0 <= i < one.size
-  require is_as_good(one, other) and is_as_good(other, one) and one[0] == other[0]
-  decreases i
-  claim one[i] == other[i]
-
-  if i > 0 { never_part(town, one, other, i - 1) }
+  prove every i in 0..one.size { one[i] == other[i] }
 }
