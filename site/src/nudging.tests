@@ -147,6 +147,16 @@ test "a refused stop leaves a nudge, and a drag ends it before the stop is put d
   expect nudge_in(tab) == []
 }
 
+test "a nudge that's asked for while a bar is held goes by where the bar has got to" {
+  tab = open_morning(1)
+  minute_width = tab.bounding_box("Pip leaves at").width / 16.0
+  tab.finger_down("Pip leaves at", 5.5 * minute_width, 10.0)
+  tab.finger_move("Pip leaves at", 8.5 * minute_width, 10.0)
+  tab.press_in("Nudge", "enter")
+  tab.finger_up()
+  expect nudge_in(tab) == [plans_win] and times(tab, :pip) == "7:03 to 7:13"
+}
+
 test "a nudge can be taken by the keys alone, and the focus comes back for the next" {
   tab = open_morning(2)
   tab.focus("Hint")
