@@ -7,7 +7,8 @@ The page synthesizes all of its sound.
 
 - **Slide someone's bar** to change when they leave home.
 - **Choose someone and click a street** to send them by it. Drag a flag to move that stop, or click
-  it to remove it. The arrow keys and Enter add and remove stops too, and Space picks one up to move it.
+  it to remove it. The arrow keys and Enter add and remove stops too, and Space picks one up to move
+  it.
 - **Wind the clock** to see where everyone will be, and **play the morning** to hear what happens.
 - **Press a tune in the family tree** to hear it again. The tree marks where the melody went astray.
 - **Ask for a hint** to learn who's needed, or **a nudge** to learn whose walk to change, and how.
@@ -75,18 +76,18 @@ The brief left the rest open.
       the stops, then no stops, then one stop. Next it prefers the walker who's higher in the
       errands, then the departure nearest their present one, the earlier of two, then the topmost
       stop, then the leftmost.
-    - Otherwise it heads for one known solution, and starts with the highest walker whose plan
-      differs from it.
+    - Otherwise it heads for one known solution, and starts with the highest walker whose walk
+      differs from it. That may not be the shortest way to a win.
 16. From any plans, using one nudge after another reaches winning plans, in no more nudges than the
     morning has walkers. When a nudge says that one or two walks can win, that many nudges do it.
 17. A nudge changes no plan until "Use it", and then only the named walker's, exactly as shown, as
     one step to undo. It never reveals an unheard tune. It goes away when the plans change or the
     morning is started over, in any tab, or when another morning opens.
 18. "Show me" makes the morning *nudged*, and only "Start over" clears that. Undoing "Start over"
-    brings it back, and redoing it clears it again. No other Undo or Redo clears it, and plans that
-    were left while nudged are still nudged when either brings them back.
-19. Only a win while not nudged earns a tick, and a tick is never lost. A win while nudged solves the
-    morning with a different mark, which a tick replaces.
+    brings it back, and redoing it clears it again. But plans that Undo left while nudged are still
+    nudged when Redo returns to them, even just after a "Start over".
+19. Only a win while not nudged earns a tick, and a tick is never lost. A win while nudged solves
+    the morning with a different mark, which a tick replaces.
 
 ## What's proved
 
@@ -104,9 +105,19 @@ always ends or never panics, and no claim says what a view draws.
   same number of notes as the melody, with the same pitches and lengths. That the page judges the
   right tune against the right melody is only tested.
 - **Solved mornings** (progress.stet). No change to what's saved takes a mark away, and one adds a
-  mark only for the open morning, while the page counts it as won. That covers code that's added
-  later, since `write` is the only way to save. Its one line, which hands the proved change to the
-  browser's storage, is only tested, and so is that a win gets saved at all.
+  mark only for the open morning, while the page counts it as won. That mark is the tick only if
+  neither the page nor the newest save has the morning as nudged. That covers code that's added
+  later, since `write` is the only way to save. Its line that hands the proved change to the
+  browser's storage is only tested, and so is that a win gets saved at all.
+- **Being nudged** (`Attempt` and progress.stet). Undo never clears it, and Redo does so only by
+  returning to untouched plans. No save clears it but one that reports a "Start over", and each
+  report is checked as it's made. That "Show me" sets it, and that tabs share it, are only tested.
+- **Nudges** (`Nudge.of` and the two proofs below it). A nudge says that the plans win, or that one
+  walk can, if and only if that's so. When it says one or two walks, that many nudges win. From any
+  plans, no more nudges than there are walkers win, and each is a change (rule 14) to one walker
+  alone. That last sentence takes for granted that the morning's known solution wins with at most
+  one stop a walk, which is tested for all nine. That a nudge finds two walks whenever two can win,
+  which change it prefers, and that "Use it" keeps the plans that were drawn, are only tested.
 - **Walks** (`Schedule`). Every errand's walk goes from its own doorstep to its shop's, a street
   tile at a time, within the morning. It visits its stops in order, by the shortest ways, and
   chooses between equal ones as rule 9 says. Viola and Coco are at home all morning, and nobody is
@@ -138,14 +149,18 @@ A map doesn't build unless it has Bruno and Viola, and a shop for everyone but V
   that generated plans of up to eight stops lead to.
 - That a line which the game counts as walkable has plans that walk it. For every line of all nine
   mornings, it agrees with a model that tries each departure with every choice of up to two stops.
+- Each nudge on the way to a win, from all nine untouched mornings and 36 spoiled solutions, is
+  compared with a model that tries every change and every pair. test/nudge_speed.mjs times those of
+  morning 9 in Chromium. The slowest of 80 random plans took 0.4 seconds, and 2.6 with the processor
+  slowed six times. The page waits meanwhile, and dragging does no search.
 - That every errand can be run in time, that every morning can be won with the page's own controls,
   by the line that its hint gives, and that none is won to begin with.
 - That winning plans which a player has already saved still win (site/src/golden).
 - The page: the times, walks, tunes and verdicts that it shows, placing and dragging stops, pausing,
-  undo, saving, and fitting a phone. Two tabs or two fingers keep each other's changes, and the keys
-  make the same plans as the pointer. After each event of each page test, the plans have to be the
-  open morning's saved ones, apart from a drag that's under way, and the tune that's narrated has to
-  be one that they lead to.
+  undo, nudges, saving, and fitting a phone. Two tabs or two fingers keep each other's changes, and
+  the keys make the same plans as the pointer. After each event of each page test, the plans have to
+  be the open morning's saved ones, apart from a drag that's under way, and the tune that's narrated
+  has to be one that they lead to.
 - The bars' sizes and places (rule 11), for every morning at twelve widths from 320 to 1920 pixels.
 - The sound. test/sound.mjs presses the built page's buttons in Chromium, and measures what comes
   out. All ten voices sound the notes that the tree shows, beat by beat, within 30 cents for a
@@ -157,7 +172,7 @@ A map doesn't build unless it has Bruno and Viola, and a shop for everyone but V
 
 In site/src, rules/ has the game as plain functions, sound/ turns tunes into Web Audio, and views/
 draws the page. The files beside app.stet hold its state. The mornings are in rules/puzzles.stet,
-and their solutions, which are spoilers, in rules/solutions.tests. A rule's claims are beside its
+and their solutions, which are spoilers, in rules/solutions.stet. A rule's claims are beside its
 code, and the longer proofs are in rules/proofs.
 
 Each morning's lines are worked out as the page is built, so that opening it needs no search. stet
