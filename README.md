@@ -9,13 +9,14 @@ The page synthesizes all of its sound.
 - **Choose someone and click a street** to send them by it. Drag a flag to move that stop, or click
   it to remove it. The arrow keys and Enter add and remove stops too, and Space picks one up to move
   it.
+- **Pin a walk that's right,** so that no stray click or nudge changes it.
 - **Wind the clock** to see where everyone will be, and **play the morning** to hear what happens.
 - **Press a tune in the family tree** to hear it again. The tree marks where the melody went astray.
 - **Ask for a hint** to learn who's needed, or **a nudge** to learn whose walk to change, and how.
 
-The browser keeps your plans, and which mornings are solved or nudged. Tabs share them, and when
-one changes a morning's plans or starts it over, another that has it open follows, and forgets its
-steps to undo.
+The browser keeps your plans and pins, and which mornings are solved or nudged. Tabs share them, and
+when one changes a morning's plans or pins, or starts it over, another that has it open follows, and
+forgets its steps to undo.
 
 It's written in Stet, whose pages are experimental, and has only been tried in Chromium.
 
@@ -66,12 +67,12 @@ The brief left the rest open.
 
 ### Nudges
 
-14. A *change* gives one walker any departure that fits, with their present stops, no stops, or just
-    one stop. **A nudge looks no further than that,** so it misses a win that needs two new stops on
-    one walk. A win by any line counts.
+14. A *change* gives one unpinned walker any departure that fits, with their present stops, no
+    stops, or just one stop. **A nudge looks no further than that,** so it misses a win that needs
+    two new stops on one walk. A win by any line counts.
 15. A nudge says the first of these that's true: the plans win, one change can win, changes to two
-    walkers can win, or there's a way to go yet. The same plans always get the same nudge, within
-    three seconds.
+    walkers can win, or there's a way to go yet, unless a pin is in that way (rule 24). The same
+    plans and pins always get the same nudge, within three seconds.
     - For one walk or two, it picks from every change that's part of such a win. It prefers keeping
       the stops, then no stops, then one stop. Next it prefers the walker who's higher in the
       errands, then the departure nearest their present one, the earlier of two, then the topmost
@@ -79,15 +80,38 @@ The brief left the rest open.
     - Otherwise it heads for one known solution, and starts with the highest walker whose walk
       differs from it. That may not be the shortest way to a win.
 16. From any plans, using one nudge after another reaches winning plans, in no more nudges than the
-    morning has walkers. When a nudge says that one or two walks can win, that many nudges do it.
+    morning has walkers. Where a nudge asks for a walk to be unpinned, the player has to do that
+    first, and it isn't counted. When a nudge says that one or two walks can win, that many nudges
+    do it.
 17. A nudge changes no plan until "Use it", and then only the named walker's, exactly as shown, as
-    one step to undo. It never reveals an unheard tune. It goes away when the plans change or the
-    morning is started over, in any tab, or when another morning opens.
+    one step to undo. It never reveals an unheard tune. It goes away when the plans or the pins
+    change or the morning is started over, in any tab, or when another morning opens. Where the
+    errands are below the map, as on a phone, "Show me" puts its sentence and "Use it" right under
+    the map, and brings all three into view.
 18. "Show me" makes the morning *nudged*, and only "Start over" clears that. Undoing "Start over"
     brings it back, and redoing it clears it again. But plans that Undo left while nudged are still
     nudged when Redo returns to them, even just after a "Start over".
 19. Only a win while not nudged earns a tick, and a tick is never lost. A win while nudged solves
     the morning with a different mark, which a tick replaces.
+
+### Pins
+
+20. **No walk changes while it's pinned.** A pinned walker can be chosen, but their bar doesn't
+    slide, and trying to add, move or remove a stop only says that the walk is pinned. That holds
+    even in a tab that hasn't yet heard of the pin. Coco and Viola can't be pinned.
+21. **Pinning or unpinning changes no walk, no tune and no mark.** It's one step to undo, and takes
+    away a nudge. It doesn't make the morning nudged or disturb one that's playing, and nor does
+    undoing it, redoing it, or doing it in another tab. A bar that another finger holds is kept
+    where it has got to, and a stop that's held is put back.
+22. Each morning has its own pins. Older saves open with none.
+23. "Start over" removes the pins along with the plans, and undoing it brings both back.
+24. A nudge never changes a pinned walk, or unpins one. The ticket left open what it does when no
+    one or two unpinned walks can win, so this was decided:
+    - It puts the pinned walks into the known solution. If that wins, or does after one or two
+      changes, there's a way to go yet, and it heads for that win.
+    - Otherwise it says "No nudge can find a win with these pins. Try unpinning Pip’s walk.", and
+      has nothing to show. It names a pinned walker who could win by one change, or else the highest
+      whose walk differs from the known solution. **A win with those pins may still exist.**
 
 ## What's proved
 
