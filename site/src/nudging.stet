@@ -2,6 +2,7 @@
 import ./game
 import ./rules/change { Change }
 import ./rules/nudge { Nudge }
+import ./rules/pins { Pins }
 import ./rules/schedule { Schedule }
 import ./rules/solutions { scheduled, solutions }
 import ./steering
@@ -31,7 +32,7 @@ pub fn ask() {
   solution = scheduled(game.puzzle_index, solutions[game.puzzle_index])
   @offer = Offer {
     plans: game.schedule,
-    nudge: Nudge.of(game.schedule, solution, game.recipes.walkable),
+    nudge: Nudge.of(game.schedule, Pins(), solution, game.recipes.walkable),
   }
 }
 

@@ -1,47 +1,82 @@
 // What to tell a player who's stuck, going by their present plans.
 import ./change { Change, all_to, is_change, keeps_the_rest }
 import ./family { Family, Lineage }
+import ./person { Person }
+import ./pins { Pins, without }
 import ./rehearsal
 import ./schedule { Schedule, has_one_path }
 
 part proofs/nudge
 
-pub type Nudge = plans_win | one_walk(Change) | two_walks(Change) | way_to_go(Change)
+pub type Nudge =
+  | plans_win
+  | one_walk(Change)
+  | two_walks(Change)
+  | way_to_go(Change)
+  | unpin(Person)
 
 // `solution` is some plans that win this morning, and `lineages` has every line that could.
-pub fn Nudge.of(plans: Schedule, solution: Schedule, lineages: [Lineage]) -> Nudge {
+pub fn Nudge.of(plans: Schedule, pins: Pins, solution: Schedule, lineages: [Lineage]) -> Nudge {
   claim (result == :plans_win) == wins(plans)
-  claim (result is :one_walk(_)) == (not wins(plans) and one_change_can_win(plans))
-  claim if result is :one_walk(change) { is_change(plans, change) and wins(change.plans) }
+  claim (result is :one_walk(_)) == (not wins(plans) and one_change_can_win(plans, pins))
+  claim if result is :one_walk(change) { is_allowed(plans, pins, change) and wins(change.plans) }
   claim if result is :two_walks(change) {
-    is_change(plans, change) and one_change_can_win(change.plans)
+    is_allowed(plans, pins, change) and one_change_can_win(change.plans, pins)
   }
 
-  claim if result is :way_to_go(change) and is_solution(solution, plans) {
-    is_change(plans, change)
-      and differences(change.plans, solution) == differences(plans, solution) - 1
+  claim if result is :way_to_go(change) and is_solution(solution, plans, Pins()) {
+    is_allowed(plans, pins, change)
+      and goal_for(plans, pins, solution, lineages) is some(goal)
+      and differences(change.plans, goal) == differences(plans, goal) - 1
   }
 
-  if wins(plans) { return :plans_win }
-  changes = all_to(plans)
-  if changes.first_where(change => wins(change.plans)) is some(winner) { return :one_walk(winner) }
+  if near_win(plans, pins, lineages) is some((nudge, _)) { return nudge }
+  goal =
+    goal_for(plans, pins, solution, lineages) else return :unpin(in_the_way(plans, pins, solution))
+
+  :way_to_go(toward(goal, plans, pins))
+}
+
+// A win that's no more than two changes away: the nudge that leads there, and the plans that win.
+fn near_win(plans: Schedule, pins: Pins, lineages: [Lineage]) -> (Nudge, Schedule)? {
+  if wins(plans) { return (:plans_win, plans) }
+  changes = all_to(plans).filter(change => not pins.has(change.person()))
+  if changes.first_where(change => wins(change.plans)) is some(winner) {
+    return (:one_walk(winner), winner.plans)
+  }
 
   // The rehearsal only proposes a pair, and the game's own rules judge it.
-  if rehearsal.first_pair(plans, changes, lineages) is some((i, j)) {
-    (first, second) = (changes[i], changes[j])
-    if Change.of(first.plans, second.place, second.entry().plan) is some(both)
-        and wins(both.plans) {
-      prove is_change(plans, second) and is_change(first.plans, both)
-      return :two_walks(first)
-    }
+  (i, j) = try rehearsal.first_pair(plans, changes, lineages)
+  (first, second) = (changes[i], changes[j])
+  both = try Change.of(first.plans, second.place, second.entry().plan)
+  prove is_change(plans, second) and is_change(first.plans, both)
+  if wins(both.plans) { (:two_walks(first), both.plans) } else { none }
+}
+
+// The solution with the pinned walks put into it, and mended if they spoil it. No unpinned walk has
+// a say in this, so one nudge after another heads for the same win.
+fn goal_for(plans: Schedule, pins: Pins, solution: Schedule, lineages: [Lineage]) -> Schedule? {
+  (_, goal) = try near_win(solution.with_walks_from(plans, pins), pins, lineages)
+  goal
+}
+
+// A pinned walker who could win by one change, or else the first who differs from the solution.
+fn in_the_way(plans: Schedule, pins: Pins, solution: Schedule) -> Person {
+  for change in all_to(plans) {
+    if pins.has(change.person()) and wins(change.plans) { return change.person() }
   }
 
-  :way_to_go(toward(solution, plans))
+  for place, entry in plans.entries {
+    person = entry.resident.person
+    if pins.has(person) and entry.outing != solution.entries[place].outing { return person }
+  }
+
+  panic("the solution's own walks win")
 }
 
 pub fn Nudge.change(self) -> Change? {
   match self {
-    :plans_win => none
+    :plans_win | :unpin(_) => none
     :one_walk(change) | :two_walks(change) | :way_to_go(change) => change
   }
 }
@@ -51,9 +86,9 @@ fn wins(plans: Schedule) -> Bool {
 }
 
 // Gives one more walker their plan from the solution.
-fn toward(solution: Schedule, plans: Schedule) -> Change {
-  claim if is_solution(solution, plans) {
-    is_change(plans, result)
+fn toward(solution: Schedule, plans: Schedule, pins: Pins) -> Change {
+  claim if is_solution(solution, plans, pins) {
+    is_allowed(plans, pins, result)
       and differences(result.plans, solution) == differences(plans, solution) - 1
   }
 
@@ -63,11 +98,11 @@ fn toward(solution: Schedule, plans: Schedule) -> Change {
     else panic("the solution's own walks win")
 
   change = Change.of(plans, place, wanted[place].plan) else panic("a solution's plans fit")
-  prove if is_solution(solution, plans) {
+  prove if is_solution(solution, plans, pins) {
     is_change(plans, change)
       and differences(change.plans, solution) == differences(plans, solution) - 1
   } by {
-    if is_solution(solution, plans) { gets_nearer(plans, solution, change) }
+    if is_solution(solution, plans, pins) { gets_nearer(plans, pins, solution, change) }
   }
 
   change
@@ -75,29 +110,55 @@ fn toward(solution: Schedule, plans: Schedule) -> Change {
 
 // The rest of this file states the rules for the prover, and never runs.
 
-spec fn one_change_can_win(plans: Schedule) -> Bool {
-  any change: Change { is_change(plans, change) and wins(change.plans) }
+spec fn is_allowed(plans: Schedule, pins: Pins, change: Change) -> Bool {
+  is_change(plans, change) and not pins.has(change.person())
 }
 
-// It wins the same morning as `plans`, with no more than one stop on any walk.
-spec fn is_solution(solution: Schedule, plans: Schedule) -> Bool {
-  identical(solution.puzzle, plans.puzzle) and wins(solution) and every entry in solution.entries {
-    entry.plan.stops.size <= 1
-      and entry.plan.stops.all(stop => plans.puzzle.setting.town.is_street(stop))
-  }
+spec fn one_change_can_win(plans: Schedule, pins: Pins) -> Bool {
+  any change: Change { is_allowed(plans, pins, change) and wins(change.plans) }
+}
+
+// It wins the same morning as `plans`, with the same pinned walks, and with no more than one stop
+// on any other.
+spec fn is_solution(solution: Schedule, plans: Schedule, pins: Pins) -> Bool {
+  identical(solution.puzzle, plans.puzzle)
+    and wins(solution)
+    and every i, entry in solution.entries {
+      if pins.has(entry.resident.person) {
+        entry == plans.entries[i]
+      } else {
+        entry.plan.stops.size <= 1
+          and entry.plan.stops.all(stop => plans.puzzle.setting.town.is_street(stop))
+      }
+    }
 }
 
 spec fn differences(plans: Schedule, solution: Schedule) -> Int {
   plans.entries.count(entry => not solution.entries.has(entry))
 }
 
-// Whether using one nudge after another gets to `:plans_win`, in no more than `count` nudges.
-spec fn nudges_win(plans: Schedule, solution: Schedule, lineages: [Lineage], count: Int) -> Bool {
-  decreases max(count, 0)
+spec fn walkers(plans: Schedule) -> Int {
+  plans.entries.count(entry => entry.resident.destination is not none)
+}
 
-  if Nudge.of(plans, solution, lineages) returns nudge {
-    if nudge.change() is some(change) {
-      count > 0 and nudges_win(change.plans, solution, lineages, count - 1)
+// Whether using one nudge after another gets to `:plans_win`, in no more than `count` changes, for
+// a player who unpins a walk when they're asked to.
+spec fn nudges_win(
+  plans: Schedule,
+  pins: Pins,
+  solution: Schedule,
+  lineages: [Lineage],
+  count: Int,
+) -> Bool {
+  decreases max(count, 0) + pins.size
+
+  if Nudge.of(plans, pins, solution, lineages) returns nudge {
+    if nudge is :unpin(person) {
+      pins.has(person) and nudges_win(plans, without(pins, person), solution, lineages, count)
+    } else if nudge.change() is some(change) {
+      count > 0 and nudges_win(change.plans, pins, solution, lineages, count - 1)
+    } else {
+      true
     }
   }
 }
@@ -105,22 +166,26 @@ spec fn nudges_win(plans: Schedule, solution: Schedule, lineages: [Lineage], cou
 // When a nudge says that one or two walks can win, that many nudges do it.
 pub proof fn nudges_keep_their_word(
   plans: Schedule,
+  pins: Pins,
   solution: Schedule,
   lineages: [Lineage],
   nudge: Nudge,
 ) {
-  require identical(Nudge.of(plans, solution, lineages), nudge)
-  claim if nudge is :one_walk(_) { nudges_win(plans, solution, lineages, 1) }
-  claim if nudge is :two_walks(_) { nudges_win(plans, solution, lineages, 2) }
+  require identical(Nudge.of(plans, pins, solution, lineages), nudge)
+  claim if nudge is :one_walk(_) { nudges_win(plans, pins, solution, lineages, 1) }
+  claim if nudge is :two_walks(_) { nudges_win(plans, pins, solution, lineages, 2) }
 }
 
-// From any plans, it takes no more nudges than the morning has walkers.
-pub proof fn nudges_always_win(plans: Schedule, solution: Schedule, lineages: [Lineage]) {
-  require is_solution(solution, plans)
-
-  spec walkers = plans.entries.count(entry => entry.resident.destination is not none)
-  claim nudges_win(plans, solution, lineages, walkers)
+// From any plans and pins, it takes no more changes than the morning has walkers.
+pub proof fn nudges_always_win(
+  plans: Schedule,
+  pins: Pins,
+  solution: Schedule,
+  lineages: [Lineage],
+) {
+  require is_solution(solution, plans, Pins())
+  claim nudges_win(plans, pins, solution, lineages, walkers(plans))
 
   line_up(plans, solution)
-  win_within(plans, solution, lineages, walkers)
+  win_within(plans, pins, solution, lineages, walkers(plans))
 }

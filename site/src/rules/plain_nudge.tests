@@ -1,17 +1,18 @@
 // A slow, plain retelling of README.md's rules for nudges, which whistles every tune in full.
 import ./earshot { Actor }
 import ./errand { Outing, Plan }
+import ./person { Person }
 import ./plain { walk_through }
 import ./schedule { Schedule }
 import ./town { Spot, all_spots }
 
 data Choice { place: Int, plan: Plan, outing: Outing }
 
-// How many walks have to change, and the place and plan of the one to start with. Returns none if
-// two aren't enough.
-pub fn fewest_walks(plans: Schedule) -> (Int, (Int, Plan)?)? {
+// How many unpinned walks have to change, and the place and plan of the one to start with. Returns
+// none if two aren't enough.
+pub fn fewest_walks(plans: Schedule, pinned: [Person]) -> (Int, (Int, Plan)?)? {
   if wins_with(plans, []) { return (0, none) }
-  choices = choices_in_order(plans)
+  choices = choices_in_order(plans, pinned)
   for choice in choices {
     if wins_with(plans, [choice]) { return (1, (choice.place, choice.plan)) }
   }
@@ -30,12 +31,13 @@ pub fn fewest_walks(plans: Schedule) -> (Int, (Int, Plan)?)? {
   none
 }
 
-fn choices_in_order(plans: Schedule) -> List<Choice> {
+fn choices_in_order(plans: Schedule, pinned: [Person]) -> List<Choice> {
   (town, deadline) = (plans.puzzle.setting.town, plans.puzzle.deadline)
   var choices = List<Choice>()
   for kind in ["present stops", "no stops", "one stop"] {
     for place, entry in plans.entries {
       shop = entry.resident.destination else continue
+      if pinned.has(entry.resident.person) { continue }
       stop_lists: List<List<Spot>> = match kind {
         "present stops" => [entry.plan.stops]
         "no stops" => [[]]

@@ -77,6 +77,8 @@ fn finding(nudge: Nudge) -> Text {
     :one_walk(change) => "Changing one walk can win. Look at {change.person().title}’s."
     :two_walks(change) => "Changing two walks can win. Start with {change.person().title}’s."
     :way_to_go(change) => "There’s a way to go yet. Start with {change.person().title}’s."
+    :unpin(person) =>
+      "No nudge can find a win with these pins. Try unpinning {person.title}’s walk."
   }
 }
 

@@ -1,25 +1,37 @@
 // Why nudges reach a win: each that has a way to go leaves one less difference from the solution.
 part of nudge
 
-proof fn win_within(plans: Schedule, solution: Schedule, lineages: [Lineage], count: Int) {
-  require is_solution(solution, plans) and differences(plans, solution) <= count
+proof fn win_within(
+  plans: Schedule,
+  pins: Pins,
+  solution: Schedule,
+  lineages: [Lineage],
+  count: Int,
+) {
+  require is_solution(solution, plans, pins) and differences(plans, solution) <= count
   decreases count
-  claim nudges_win(plans, solution, lineages, count)
+  claim nudges_win(plans, pins, solution, lineages, count)
 
-  if differences(plans, solution) <= 1 { is_within_reach(plans, solution) }
-  if Nudge.of(plans, solution, lineages) returns nudge {
+  if differences(plans, solution) <= 1 { is_within_reach(plans, pins, solution) }
+  if Nudge.of(plans, pins, solution, lineages) returns nudge {
     match nudge {
-      :plans_win => {}
-      :one_walk(change) => prove nudges_win(change.plans, solution, lineages, count - 1)
-      :two_walks(change) => last_nudge(change.plans, solution, lineages, count - 1)
-      :way_to_go(change) => win_within(change.plans, solution, lineages, count - 1)
+      :plans_win | :unpin(_) => {}
+      :one_walk(change) => prove nudges_win(change.plans, pins, solution, lineages, count - 1)
+      :two_walks(change) => last_nudge(change.plans, pins, solution, lineages, count - 1)
+      :way_to_go(change) => win_within(change.plans, pins, solution, lineages, count - 1)
     }
   }
 }
 
-proof fn last_nudge(plans: Schedule, solution: Schedule, lineages: [Lineage], count: Int) {
-  require one_change_can_win(plans) and count >= 1
-  claim nudges_win(plans, solution, lineages, count)
+proof fn last_nudge(
+  plans: Schedule,
+  pins: Pins,
+  solution: Schedule,
+  lineages: [Lineage],
+  count: Int,
+) {
+  require one_change_can_win(plans, pins) and count >= 1
+  claim nudges_win(plans, pins, solution, lineages, count)
 }
 
 // Only a walker can differ from the solution, and only from their own entry in it.
@@ -34,10 +46,10 @@ proof fn line_up(plans: Schedule, solution: Schedule) {
   }
 }
 
-proof fn gets_nearer(plans: Schedule, solution: Schedule, change: Change) {
+proof fn gets_nearer(plans: Schedule, pins: Pins, solution: Schedule, change: Change) {
   spec place = change.place
 
-  require is_solution(solution, plans) and keeps_the_rest(plans, change)
+  require is_solution(solution, plans, pins) and keeps_the_rest(plans, change)
   require change.entry().plan == solution.entries[place].plan
     and plans.entries[place] != solution.entries[place]
 
@@ -49,9 +61,13 @@ proof fn gets_nearer(plans: Schedule, solution: Schedule, change: Change) {
   prove change.plans.entries == plans.entries.with_item_at(place, solution.entries[place])
 }
 
-proof fn is_within_reach(plans: Schedule, solution: Schedule) {
-  require is_solution(solution, plans) and differences(plans, solution) <= 1
-  claim if differences(plans, solution) == 0 { wins(plans) } else { one_change_can_win(plans) }
+proof fn is_within_reach(plans: Schedule, pins: Pins, solution: Schedule) {
+  require is_solution(solution, plans, pins) and differences(plans, solution) <= 1
+  claim if differences(plans, solution) == 0 {
+    wins(plans)
+  } else {
+    one_change_can_win(plans, pins)
+  }
 
   line_up(plans, solution)
   count_range(plans.entries, entry => not solution.entries.has(entry))
