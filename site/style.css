@@ -60,13 +60,13 @@ main { max-width: 86rem; margin-inline: auto; padding: 0 clamp(0.5rem, 2vw, 1.25
 .timetable { grid-area: timetable; }
 .family { grid-area: family; }
 
-/* The errands need 31rem for the longest morning's minutes to be 12 pixels wide. */
+/* The errands need 32.5rem for the longest morning's minutes to be 12 pixels wide. */
 @media (width >= 62rem) {
   .board {
     grid-template:
       "stage request" auto
       "stage timetable" 1fr
-      "family family" auto / minmax(0, 3fr) minmax(31rem, 2fr);
+      "family family" auto / minmax(0, 3fr) minmax(32.5rem, 2fr);
   }
 }
 

@@ -35,7 +35,8 @@ pub live recipes = recipes_by_puzzle[@puzzle_index]
 pub live can_undo = @history.can_undo()
 pub live can_redo = @history.can_redo()
 pub live is_nudged = @settled.is_nudged
-pub live can_start_over = @is_nudged or not is_untouched(@settled.plans)
+pub live pins = @settled.pins
+pub live can_start_over = @is_nudged or not @pins.is_empty() or not is_untouched(@settled.plans)
 pub live selected_entry: Entry = @schedule.entry(@selected) else panic("a stranger is selected")
 
 // The proof that a wrong tune has a culprit needs the plans and the recipes to be of one puzzle.
@@ -44,6 +45,10 @@ tested claim @schedule.puzzle.id == @puzzle.id
 // A reload would bring back just these plans, whatever other tabs have done.
 tested claim @settled.plans == progress.load(@puzzle).plans
 tested claim @is_nudged == progress.load(@puzzle).is_nudged
+tested claim @pins == progress.load(@puzzle).pins
+
+// Not even an unfinished drag changes a pinned walk.
+tested claim @settled.keeps_pinned_walks(@settled.with_plans(@schedule))
 
 pub fn open(index: Int) {
   if index == @puzzle_index { return }
@@ -61,6 +66,8 @@ pub fn open(index: Int) {
 pub fn select(person: Person) { @selected = person }
 
 pub fn try_departure(person: Person, departure: Int) {
+  // A finger may still be on the bar that it held before the pin.
+  if @pins.has(person) { return }
   steering.put_back()
   select(person)
   try_out(person, Plan { ..@selected_entry.plan, departure })
@@ -85,7 +92,7 @@ pub fn settle() {
   changed = @draft.take() else return
   if changed == @settled.plans { return }
   @history.record(@settled)
-  keep(Attempt(changed, @is_nudged))
+  keep(@settled.with_plans(changed))
 }
 
 pub fn drop_draft() {
@@ -102,12 +109,20 @@ pub fn start_over() {
   switch_to(@settled.started_over())
 }
 
+pub fn toggle_pin(person: Person) {
+  // Another finger may be in the middle of a drag.
+  steering.put_back()
+  settle()
+  @history.record(@settled)
+  switch_to(@settled.with_pin_toggled(person))
+}
+
 pub fn note_nudged() { keep(@settled.nudged()) }
 
 // Takes up the plans that a nudge has shown, as one step to undo.
 pub fn adopt(plans: Schedule) {
   @history.record(@settled)
-  switch_to(Attempt(plans, @is_nudged))
+  switch_to(@settled.with_plans(plans))
 }
 
 pub fn undo_change() {
@@ -123,7 +138,7 @@ pub fn redo_change() {
 fn switch_to(next: Attempt) {
   abandon_drag()
   nudging.dismiss()
-  morning.interrupt()
+  if not @settled.differs_only_in_pins(next) { morning.interrupt() }
   keep(next)
 }
 
@@ -136,14 +151,15 @@ fn keep(next: Attempt) {
 pub fn catch_up() {
   saved = progress.load(@puzzle)
   was_started_over = @is_nudged and not saved.is_nudged
-  if saved.plans == @settled.plans and not was_started_over {
+  are_plans_kept = saved.plans == @settled.plans and not was_started_over
+  if are_plans_kept and saved.pins == @pins {
     if saved.is_nudged { @settled = @settled.nudged() }
     return
   }
 
   abandon_drag()
   nudging.dismiss()
-  morning.interrupt()
+  if not are_plans_kept { morning.interrupt() }
   @history.clear()
   @settled = saved
 }

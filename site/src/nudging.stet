@@ -1,4 +1,4 @@
-// The nudge that the player has asked for, which lasts until the plans change.
+// The nudge that the player has asked for, which lasts until the plans or the pins change.
 import ./game
 import ./rules/change { Change }
 import ./rules/nudge { Nudge }
@@ -7,7 +7,7 @@ import ./rules/schedule { Schedule }
 import ./rules/solutions { scheduled, solutions }
 import ./steering
 
-data Offer { plans: Schedule, nudge: Nudge, is_shown: Bool = false }
+data Offer { plans: Schedule, pins: Pins, nudge: Nudge, is_shown: Bool = false }
 
 var offer: Offer? = none
 
@@ -20,8 +20,8 @@ pub live suggestion: Change? = if @offer is some(it) and it.is_shown {
   none
 }
 
-// A nudge is never left over from other plans, or from another morning.
-tested claim if @offer is some(it) { it.plans == game.schedule }
+// A nudge is never left over from other plans or pins, or from another morning.
+tested claim if @offer is some(it) { it.plans == game.schedule and it.pins == game.pins }
 tested claim if @suggestion is not none { game.is_nudged }
 
 pub fn ask() {
@@ -32,7 +32,8 @@ pub fn ask() {
   solution = scheduled(game.puzzle_index, solutions[game.puzzle_index])
   @offer = Offer {
     plans: game.schedule,
-    nudge: Nudge.of(game.schedule, Pins(), solution, game.recipes.walkable),
+    pins: game.pins,
+    nudge: Nudge.of(game.schedule, game.pins, solution, game.recipes.walkable),
   }
 }
 

@@ -23,7 +23,14 @@ pub fn open_morning(number: Int) -> BrowserTab {
 }
 
 pub fn choose(tab: BrowserTab, person: Person) {
-  tab.click(css(".timetable .person-{person.name} button"))
+  tab.click(css(".timetable .person-{person.name} .who"))
+}
+
+pub fn toggle_pin(tab: BrowserTab, person: Person) { tab.click("Pin {person.title}’s walk") }
+
+// The names of those whose pin buttons are pressed.
+pub fn pinned(tab: BrowserTab) -> List<Text> {
+  tab.texts(css(".timetable li:has(.pin[aria-pressed=true]) .who strong"))
 }
 
 pub fn play_through(tab: BrowserTab) {

@@ -6,6 +6,7 @@ import ./jukebox
 import ./morning
 import ./rules/attempt { Attempt, is_untouched }
 import ./rules/errand { Plan }
+import ./rules/pins { Pins }
 import ./rules/puzzle { Puzzle }
 import ./rules/puzzles
 import ./rules/schedule { Schedule }
@@ -18,6 +19,7 @@ data Progress {
   solved_with_nudge: List<Text> = [],
   nudged: List<Text> = [],
   plans: Map<Text, Map<Text, Plan>> = Map(),
+  pins: Map<Text, List<Text>> = Map(),
   is_muted: Bool = false,
 }
 
@@ -112,12 +114,14 @@ pub fn note_solved(puzzle: Puzzle) {
   write(_ => {}, if game.is_nudged { :won_while_nudged(puzzle.id) } else { :won(puzzle.id) })
 }
 
-// Saves only the plans that changed, since another tab may have newer ones for everyone else.
+// Saves only the plans and pins that changed, since another tab may have newer ones for everyone else.
 pub fn save(before: Attempt, after: Attempt) {
-  require before.may_lead_to(after)
+  require before.may_lead_to(after) and before.keeps_pinned_walks(after)
 
   puzzle = after.plans.puzzle
   changed = after.plans.entries.filter(entry => not before.plans.entries.has(entry))
+  added = after.pins.difference(before.pins).map(person => person.name)
+  removed = before.pins.difference(after.pins).map(person => person.name)
   news: News? = if after.is_nudged {
     :nudged(puzzle.id)
   } else if before.is_nudged {
@@ -129,11 +133,25 @@ pub fn save(before: Attempt, after: Attempt) {
   write(it => {
     edit plans = it.plans.get_or_insert(puzzle.id, Map())
     for entry in changed { plans[entry.resident.person.name] = entry.plan }
+    edit pinned = it.pins.get_or_insert(puzzle.id, [])
+    pinned.retain(name => not removed.has(name))
+    for name in added { add_once(edit pinned, name) }
   }, news)
 }
 
 pub fn load(puzzle: Puzzle) -> Attempt {
-  Attempt(@saved.value.plans_for(puzzle), @saved.value.nudged.has(puzzle.id))
+  kept = @saved.value
+  Attempt(kept.plans_for(puzzle), kept.pins_for(puzzle), kept.nudged.has(puzzle.id))
+}
+
+fn Progress.is_pinned(self, id: Str, name: Str) -> Bool {
+  @pins.get(id) is some(names) and names.has(name)
+}
+
+// A saved pin for anyone but the morning's walkers is left out.
+fn Progress.pins_for(self, puzzle: Puzzle) -> Pins {
+  walkers = puzzle.setting.residents.filter(resident => resident.destination is not none)
+  Set.of(walkers.map(walker => walker.person).filter(person => @is_pinned(puzzle.id, person.name)))
 }
 
 // A saved plan that can't be walked, as after a change to its map, is left out.

@@ -35,6 +35,11 @@ pub fn press(hand: Hand, spot: Spot) {
     return
   }
 
+  if game.pins.has(grip.person) {
+    toasts.show("{grip.person.title}’s walk is pinned.", kind: :warning)
+    return
+  }
+
   @drag = Drag { hand, grip }
 }
 

@@ -18,6 +18,8 @@ pub view Caption() {
       {narration(member)}
     } else if not @remark.is_empty() {
       {@remark}
+    } else if game.pins.has(game.selected) {
+      "Unpin " <strong>{game.selected.title}</strong> " in the errands to change this walk."
     } else {
       "Click a street to send " <strong>{game.selected.title}</strong> " by it. "
       if game.selected_entry.plan.stops.is_empty() {

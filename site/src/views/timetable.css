@@ -5,7 +5,7 @@ ul { margin: 0.3rem -0.5rem 0; padding: 0; list-style: none; }
 
 li {
   display: grid;
-  grid-template-columns: 12.6rem minmax(0, 1fr) 2.7rem;
+  grid-template-columns: 12.2rem minmax(0, 1fr) 2.7rem 1.5rem;
   align-items: center;
   gap: 0.4rem;
   margin: 0;
@@ -34,6 +34,9 @@ small { display: block; color: inherit; font-size: 0.82rem; }
 .times { font-variant-numeric: tabular-nums; text-align: end; white-space: nowrap; }
 .times small { color: var(--muted-foreground); font-size: 0.75rem; }
 
+.pin { width: 1.5rem; min-width: 0; height: 1.7rem; min-height: 0; padding: 0; color: var(--muted-foreground); }
+.pin[aria-pressed="true"] { background: var(--coat); color: white; }
+
 .track {
   position: relative;
   container-type: inline-size;
@@ -44,7 +47,7 @@ small { display: block; color: inherit; font-size: 0.82rem; }
 /* Coco and Viola have no bar, so their track is slimmer, and goes under where they stay. */
 li:has(.stays) { row-gap: 0.1rem; }
 div.who { grid-row: span 2; }
-.stays { grid-column: span 2; font-size: 0.75rem; }
+.stays { grid-column: span 3; font-size: 0.75rem; }
 .at-home { height: 1.35rem; }
 
 .now, .lesson {
@@ -73,6 +76,9 @@ input {
   border-radius: 6px;
   cursor: ew-resize;
 }
+
+/* A pinned bar loses its grip, and a press goes through it to the track, which chooses the walker. */
+input:disabled { --bar: var(--coat); opacity: 1; pointer-events: none; }
 
 input:focus-visible { outline: 2px solid var(--ring); outline-offset: 1px; }
 
@@ -103,14 +109,15 @@ input::-moz-range-thumb {
 @media (width < 34rem) {
   li {
     --portrait-size: 1.9rem;
-    grid-template-columns: minmax(0, 1fr) auto;
+    grid-template-columns: minmax(0, 1fr) auto auto;
     row-gap: 0.2rem;
     padding-block: 0.35rem;
   }
 
-  .track { grid-area: 2 / span 2; }
+  .pin { width: 2.2rem; height: 2.2rem; }
+  .track { grid-area: 2 / span 3; }
   div.who { grid-row: auto; }
-  .stays { grid-column: auto; }
+  .stays { grid-column: span 2; }
   .now { height: 100%; }
   small { font-size: 0.76rem; }
   input { height: 2.2rem; }

@@ -63,6 +63,13 @@ view Row(entry: Entry) {
         <Name person={@person}/>
       </button>
       <Departure entry={entry}/>
+      <Tool
+        class="pin"
+        label="Pin {@person.title}’s walk"
+        icon={icons.pin}
+        aria-pressed={game.pins.has(@person)}
+        on.click={game.toggle_pin(@person)}
+      />
     }
   </li>
 }
@@ -82,7 +89,7 @@ view Departure(entry: Entry) {
   live person = entry.resident.person
   live outing = entry.outing
 
-  <div class="track" style.--outdoors={@outing.path.size}>
+  <div class="track" style.--outdoors={@outing.path.size} on.pointerdown={game.select(@person)}>
     if nudging.suggestion is some(change) and change.person() == @person {
       <SuggestedBar change={change}/>
     }
@@ -93,7 +100,7 @@ view Departure(entry: Entry) {
       min="0"
       max={game.puzzle.deadline - @outing.duration()}
       value={@outing.departure}
-      on.pointerdown={game.select(@person)}
+      disabled={game.pins.has(@person)}
       on.input={game.try_departure(@person, value)}
       on.change={game.finish_slide()}
       on.pointercancel={game.finish_slide()}
