@@ -114,7 +114,8 @@ pub fn note_solved(puzzle: Puzzle) {
   write(_ => {}, if game.is_nudged { :won_while_nudged(puzzle.id) } else { :won(puzzle.id) })
 }
 
-// Saves only the plans and pins that changed, since another tab may have newer ones for everyone else.
+// Saves only the plans and pins that changed, since another tab may have newer ones for everyone
+// else.
 pub fn save(before: Attempt, after: Attempt) {
   require before.may_lead_to(after) and before.keeps_pinned_walks(after)
 
@@ -122,7 +123,9 @@ pub fn save(before: Attempt, after: Attempt) {
   changed = after.plans.entries.filter(entry => not before.plans.entries.has(entry))
   added = after.pins.difference(before.pins).map(person => person.name)
   removed = before.pins.difference(after.pins).map(person => person.name)
-  news: News? = if after.is_nudged {
+  news: News? = if before.differs_only_in_pins(after) {
+    none
+  } else if after.is_nudged {
     :nudged(puzzle.id)
   } else if before.is_nudged {
     :started_over(puzzle)
@@ -132,9 +135,14 @@ pub fn save(before: Attempt, after: Attempt) {
 
   write(it => {
     edit plans = it.plans.get_or_insert(puzzle.id, Map())
-    for entry in changed { plans[entry.resident.person.name] = entry.plan }
     edit pinned = it.pins.get_or_insert(puzzle.id, [])
     pinned.retain(name => not removed.has(name))
+    for entry in changed {
+      // Another tab may have pinned this walk unnoticed.
+      name = entry.resident.person.name
+      if not pinned.has(name) { plans[name] = entry.plan }
+    }
+
     for name in added { add_once(edit pinned, name) }
   }, news)
 }
