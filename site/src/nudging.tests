@@ -1,7 +1,7 @@
 import test_tabs { BrowserTab, css }
 import ./player {
-  Silent, arrange, choose, click_tile, nudge_in, open_morning, play_through, point, show_nudge,
-  skip_through, take_nudge, times,
+  Silent, arrange, choose, click_tile, nudge_in, open_morning, pinned, play_through, point,
+  show_nudge, skip_through, take_nudge, times, toggle_pin,
 }
 import ./rules/solutions { move }
 import ./sound/speaker { Speaker }
@@ -168,4 +168,62 @@ test "a nudge can be taken by the keys alone, and the focus comes back for the n
 
   tab.press("enter")
   expect nudge_in(tab) == [plans_win]
+}
+
+test "a pin takes a nudge away, and the next one wins by another walk" {
+  tab = open_morning(1)
+  arrange(tab, [move(:pip, 0, [(8, 5)])])
+  tab.click("Nudge")
+  expect nudge_in(tab) == ["Changing one walk can win. Look at Pip’s."]
+  toggle_pin(tab, :pip)
+  expect nudge_in(tab) == []
+  expect take_nudge(tab) == [
+    "Changing one walk can win. Look at Bruno’s.",
+    "Have Bruno leave at 7:00, with one stop, where it’s marked.",
+  ]
+  expect stops(tab) == [tile(8, 2)] and viola_mark(tab) == "Hears Pip at 7:11"
+  skip_through(tab)
+  choose(tab, :pip)
+  expect tab.count(css(".ovation")) == 1 and pinned(tab) == ["Pip"] and stops(tab) == [tile(8, 5)]
+}
+
+test "two unpinned walks are changed where one pinned walk would have done" {
+  tab = open_morning(3)
+  arrange(tab, [move(:bruno, 1, []), move(:flora, 0, [(8, 2)])])
+  tab.click("Nudge")
+  expect nudge_in(tab) == ["Changing one walk can win. Look at Otto’s."]
+  toggle_pin(tab, :otto)
+  expect take_nudge(tab)
+    == ["Changing two walks can win. Start with Bruno’s.", "Have Bruno leave at 7:00."]
+  expect times(tab, :otto) == "7:00 to 7:07"
+  expect take_nudge(tab)[1] == "Have Flora leave at 7:00, with one stop, where it’s marked."
+  expect stops(tab) == [tile(9, 1)] and viola_mark(tab) == "Hears Flora at 7:06"
+  expect times(tab, :otto) == "7:00 to 7:07"
+}
+
+test "with a way to go, nudges reach a win and never name a pinned walker" {
+  set_time_limit(2m)
+  tab = open_morning(9)
+  toggle_pin(tab, :wanda)
+  tab.click("Nudge")
+  for _ in 0..5 {
+    if nudge_in(tab) == [plans_win] { break }
+    expect not take_nudge(tab).any(sentence => sentence.contains("Wanda"))
+    tab.click("Nudge")
+  }
+
+  expect nudge_in(tab) == [plans_win]
+  expect pinned(tab) == ["Wanda"] and times(tab, :wanda) == "7:00 to 7:09"
+}
+
+test "a nudge that finds no way round a pin says whose to take out, and has nothing to show" {
+  tab = open_morning(1)
+  toggle_pin(tab, :pip)
+  if each(true, false) { toggle_pin(tab, :bruno) }
+  tab.click("Nudge")
+  expect nudge_in(tab) == ["No nudge can find a win with these pins. Try unpinning Pip’s walk."]
+  expect not tab.is_visible("Show me") and pinned(tab).has("Pip")
+  toggle_pin(tab, :pip)
+  expect nudge_in(tab) == []
+  expect take_nudge(tab) == ["Changing one walk can win. Look at Pip’s.", "Have Pip leave at 7:03."]
 }

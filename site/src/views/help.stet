@@ -49,6 +49,10 @@ view Rules() {
       "A walk takes the shortest way to each stop, and then to the shop. Where two equally short "
       "ways part, it prefers a step right on the map, then left, then down, then up."
     </li>
+    <li>
+      "Happy with a walk? Press the pin in its row, and nothing can change it until you press the "
+      "pin again. “Start over” removes the pins along with the plans."
+    </li>
     <li>"Wind the clock to see where everyone will be. A note on the map marks each meeting."</li>
     <li>"In a tune, a note lasts one beat, and one more for each dot."</li>
   </ul>
@@ -85,6 +89,9 @@ view Rules() {
     <li>
       "“Show me” draws the suggested walk in dashes on yellow, and “Use it” makes the change. One "
       "nudge after another will always get you to a win."
+    </li>
+    <li>
+      "Nudges work around pinned walks. If one can’t find a win that way, it says whose to unpin."
     </li>
     <li>
       "“Show me” makes the morning nudged. A win then solves it, but its tab gets footprints in "

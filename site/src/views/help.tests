@@ -36,3 +36,10 @@ test "the rules explain nudges, and what they cost" {
   expect tab.has_text(role(:dialog), "present stops, no stops or just one stop")
   expect tab.has_text(role(:dialog), "“Show me” makes the morning nudged.")
 }
+
+test "the rules explain pins" {
+  tab = open_morning(1)
+  tab.click("How to play")
+  expect tab.has_text(role(:dialog), "nothing can change it until you press the pin again")
+  expect tab.has_text(role(:dialog), "Nudges work around pinned walks.")
+}
