@@ -7,6 +7,7 @@ import ./morning
 import ./progress
 import ./sound/speaker { Speaker }
 import ./sound/synth { Synth }
+import ./views/advice { AdvisedMap }
 import ./views/caption { Caption }
 import ./views/clock_bar { ClockBar }
 import ./views/family_tree { FamilyTree }
@@ -14,7 +15,6 @@ import ./views/masthead { Masthead }
 import ./views/ovation { Ovation }
 import ./views/request { Request }
 import ./views/timetable { Timetable }
-import ./views/town_map { TownMap }
 
 with Speaker = Synth {}
 
@@ -30,7 +30,7 @@ view Page() {
     <tabs.Panel id="mornings" class="board">
       <Request/>
       <section class="panel stage" aria-label="The morning">
-        <TownMap/>
+        <AdvisedMap/>
         <Caption/>
         <ClockBar/>
         if morning.is_won { <Ovation/> }

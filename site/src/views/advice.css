@@ -27,3 +27,10 @@
 }
 
 .nudge small { grid-column: span 2; font-size: 0.78rem; }
+#instruction { outline: none; }
+
+#advised-map { scroll-margin-block: 0.5rem; }
+#advised-map .nudge { margin: 0; padding-inline: 0.8rem; border-radius: 0; background: none; font-size: 0.85rem; }
+
+/* On a phone that's held sideways, the map shrinks to leave room for the words. */
+#advised-map:has(.nudge) :global(#town) { max-width: calc((100dvh - 5rem) * 12 / 7); margin-inline: auto; }

@@ -7,6 +7,10 @@ import ../rules/nudge { Nudge }
 import ../rules/person { Person }
 import ../rules/puzzle { clock_time }
 import ./figures { Portrait }
+import ./town_map { TownMap }
+
+// Whether the errands were below the map, as style.css has it, when "Show me" was last pressed.
+var is_shown_under_map = false
 
 // Each press of "Hint" gives away one more person in a winning line.
 pub view Advice(line: [Person]) {
@@ -46,7 +50,13 @@ fn ask() {
 
 fn show() {
   nudging.show()
-  Window.scroll_into_view("advice")
+  @is_shown_under_map = Window.matches_media("(width < 62rem)")
+  if @is_shown_under_map {
+    Window.focus("instruction")
+    Window.scroll_into_view("advised-map")
+  } else {
+    Window.scroll_into_view("advice")
+  }
 }
 
 fn use_it() {
@@ -64,11 +74,25 @@ view Offer(nudge: Nudge) {
         "start over."
       </small>
     }
-    if nudging.suggestion is some(change) {
-      <p>{instruction(change)}</p>
-      <button class="primary small" on.click={use_it()}>"Use it"</button>
+    if not @is_shown_under_map and nudging.suggestion is some(change) {
+      <Instruction change={change}/>
     }
   </div>
+}
+
+// The foot of the errands can be more than a screen below the map, so the words come to the map.
+pub view AdvisedMap() {
+  <div id="advised-map">
+    <TownMap/>
+    if @is_shown_under_map and nudging.suggestion is some(change) {
+      <div class="nudge"><Instruction change={change}/></div>
+    }
+  </div>
+}
+
+view Instruction(change: Change) {
+  <p id="instruction" tabindex="-1">{instruction(change)}</p>
+  <button class="primary small" on.click={use_it()}>"Use it"</button>
 }
 
 fn finding(nudge: Nudge) -> Text {
