@@ -9,7 +9,7 @@ import ./rules/errand { Plan }
 import ./rules/pins { Pins }
 import ./rules/puzzle { Puzzle }
 import ./rules/puzzles
-import ./rules/schedule { Schedule }
+import ./rules/schedule { Entry, Schedule }
 
 // Puzzles are known here by their ids, and people by their names.
 data Progress {
@@ -74,6 +74,9 @@ fn Progress.apply(edit self, make_change: pure fn(edit Progress), news: News?) {
     }
   }
 
+  // No saved walk changes while it's pinned, whatever the tab that's saving knows of the pins.
+  claim keeps_pinned_walks(old self, self)
+
   make_change(edit self)
   latest = news else return
   match latest {
@@ -84,6 +87,16 @@ fn Progress.apply(edit self, make_change: pure fn(edit Progress), news: News?) {
     // Plans that another tab saved unnoticed are still there, and may have come from a nudge.
     :started_over(puzzle) => if is_untouched(@plans_for(puzzle)) {
       @nudged.retain(id => id != puzzle.id)
+    }
+  }
+}
+
+spec fn keeps_pinned_walks(before: Progress, after: Progress) -> Bool {
+  every id: Text {
+    every name: Text {
+      if before.is_pinned(id, name) and after.is_pinned(id, name) {
+        after.plans.get(id)?.get(name) == before.plans.get(id)?.get(name)
+      }
     }
   }
 }
@@ -121,8 +134,8 @@ pub fn save(before: Attempt, after: Attempt) {
 
   puzzle = after.plans.puzzle
   changed = after.plans.entries.filter(entry => not before.plans.entries.has(entry))
-  added = after.pins.difference(before.pins).map(person => person.name)
-  removed = before.pins.difference(after.pins).map(person => person.name)
+  (old_pins, new_pins) =
+    (before.pins.map(person => Text(person.name)), after.pins.map(person => Text(person.name)))
   news: News? = if before.differs_only_in_pins(after) {
     none
   } else if after.is_nudged {
@@ -133,18 +146,26 @@ pub fn save(before: Attempt, after: Attempt) {
     none
   }
 
-  write(it => {
-    edit plans = it.plans.get_or_insert(puzzle.id, Map())
-    edit pinned = it.pins.get_or_insert(puzzle.id, [])
-    pinned.retain(name => not removed.has(name))
-    for entry in changed {
-      // Another tab may have pinned this walk unnoticed.
-      name = entry.resident.person.name
-      if not pinned.has(name) { plans[name] = entry.plan }
-    }
+  write(it => it.take_up(puzzle.id, changed, old_pins, new_pins), news)
+}
 
-    for name in added { add_once(edit pinned, name) }
-  }, news)
+fn Progress.take_up(edit self, id: Text, changed: [Entry], old_pins: [Text], new_pins: [Text]) {
+  claim keeps_pinned_walks(old self, self)
+  claim identical(self, Progress { ..old self, plans: @plans, pins: @pins })
+
+  edit plans = @plans.get_or_insert(id, Map())
+  edit pinned = @pins.get_or_insert(id, [])
+  pinned.retain(name => new_pins.has(name) or not old_pins.has(name))
+  spec earlier = plans
+  for entry in changed {
+    invariant every kept in pinned { plans.get(kept) == earlier.get(kept) }
+
+    // Another tab may have pinned this walk unnoticed.
+    name = entry.resident.person.name
+    if not pinned.has(name) { plans[name] = entry.plan }
+  }
+
+  pinned.append(new_pins.filter(name => not old_pins.has(name) and not pinned.has(name)))
 }
 
 pub fn load(puzzle: Puzzle) -> Attempt {

@@ -23,7 +23,9 @@ pub fn Attempt.with_plans(self, plans: Schedule) -> Attempt { Attempt(plans, @pi
 
 pub fn Attempt.with_pin_toggled(self, person: Person) -> Attempt {
   claim identical(result.plans, @plans) and result.is_nudged == @is_nudged
-  claim every other: Person { (result.pins.has(other) != @pins.has(other)) == (other == person) }
+  claim every other: Person {
+    (result.pins.has(other) != @pins.has(other)) == (other == person)
+  }
 
   var pins = @pins
   if not pins.swap_remove(person) { pins.add(person) }

@@ -30,6 +30,18 @@ pub fn Nudge.of(plans: Schedule, pins: Pins, solution: Schedule, lineages: [Line
       and differences(change.plans, goal) == differences(plans, goal) - 1
   }
 
+  claim if result is :unpin(person) {
+    pins.has(person) and goal_for(plans, pins, solution, lineages) is none
+  }
+
+  // Nobody's asked to unpin a walk while the pinned ones are all the solution's.
+  claim if is_solution(solution, plans, pins) { result is not :unpin(_) }
+
+  // Using a nudge never costs the player a walk that they've pinned.
+  claim if result.change() is some(change) and is_solution(solution, plans, Pins()) {
+    has_same_pinned(change.plans, plans, pins)
+  }
+
   if near_win(plans, pins, lineages) is some((nudge, _)) { return nudge }
   goal =
     goal_for(plans, pins, solution, lineages) else return :unpin(in_the_way(plans, pins, solution))
@@ -39,6 +51,23 @@ pub fn Nudge.of(plans: Schedule, pins: Pins, solution: Schedule, lineages: [Line
 
 // A win that's no more than two changes away: the nudge that leads there, and the plans that win.
 fn near_win(plans: Schedule, pins: Pins, lineages: [Lineage]) -> (Nudge, Schedule)? {
+  claim (result?.0 == :plans_win) == wins(plans)
+  claim (result?.0 is some(:one_walk(_))) == (not wins(plans) and one_change_can_win(plans, pins))
+  claim if result is some((nudge, _)) {
+    match nudge {
+      :plans_win => true
+      :one_walk(change) => is_allowed(plans, pins, change) and wins(change.plans)
+      :two_walks(change) => is_allowed(plans, pins, change)
+        and one_change_can_win(change.plans, pins)
+        and walkers(plans) >= 2
+      else => false
+    }
+  }
+
+  claim if result is some((_, won)) and has_short_plans(plans, pins) {
+    is_solution(won, plans, pins)
+  }
+
   if wins(plans) { return (:plans_win, plans) }
   changes = all_to(plans).filter(change => not pins.has(change.person()))
   if changes.first_where(change => wins(change.plans)) is some(winner) {
@@ -56,12 +85,52 @@ fn near_win(plans: Schedule, pins: Pins, lineages: [Lineage]) -> (Nudge, Schedul
 // The solution with the pinned walks put into it, and mended if they spoil it. No unpinned walk has
 // a say in this, so one nudge after another heads for the same win.
 fn goal_for(plans: Schedule, pins: Pins, solution: Schedule, lineages: [Lineage]) -> Schedule? {
-  (_, goal) = try near_win(solution.with_walks_from(plans, pins), pins, lineages)
+  claim if result is some(goal) and is_solution(solution, plans, Pins()) {
+    is_solution(goal, plans, pins)
+  }
+
+  claim if is_solution(solution, plans, pins) { result is not none }
+
+  (_, goal) = try near_win(with_pinned_walks(solution, plans, pins), pins, lineages)
   goal
+}
+
+fn with_pinned_walks(solution: Schedule, plans: Schedule, pins: Pins) -> Schedule {
+  claim if identical(solution.puzzle, plans.puzzle) {
+    identical(result.puzzle, plans.puzzle) and every i, entry in result.entries {
+      entry == if pins.has(entry.resident.person) { plans.entries[i] } else { solution.entries[i] }
+    }
+  }
+
+  var merged = solution
+  for place, pinned in plans.entries {
+    invariant if identical(solution.puzzle, plans.puzzle) {
+      identical(merged.puzzle, plans.puzzle) and every i, entry in merged.entries {
+        entry
+          == if i < place and pins.has(entry.resident.person) {
+            plans.entries[i]
+          } else {
+            solution.entries[i]
+          }
+      }
+    }
+
+    if not pins.has(pinned.resident.person) { continue }
+    change = Change.of(merged, place, pinned.plan) else panic("a plan that fits once fits again")
+    prove if identical(solution.puzzle, plans.puzzle) { change.entry() == pinned } by {
+      if identical(solution.puzzle, plans.puzzle) { has_one_path(change.plans, plans, place) }
+    }
+
+    merged = change.plans
+  }
+
+  merged
 }
 
 // A pinned walker who could win by one change, or else the first who differs from the solution.
 fn in_the_way(plans: Schedule, pins: Pins, solution: Schedule) -> Person {
+  claim pins.has(result)
+
   for change in all_to(plans) {
     if pins.has(change.person()) and wins(change.plans) { return change.person() }
   }
@@ -121,16 +190,22 @@ spec fn one_change_can_win(plans: Schedule, pins: Pins) -> Bool {
 // It wins the same morning as `plans`, with the same pinned walks, and with no more than one stop
 // on any other.
 spec fn is_solution(solution: Schedule, plans: Schedule, pins: Pins) -> Bool {
-  identical(solution.puzzle, plans.puzzle)
-    and wins(solution)
-    and every i, entry in solution.entries {
-      if pins.has(entry.resident.person) {
-        entry == plans.entries[i]
-      } else {
-        entry.plan.stops.size <= 1
-          and entry.plan.stops.all(stop => plans.puzzle.setting.town.is_street(stop))
-      }
+  wins(solution) and has_same_pinned(solution, plans, pins) and has_short_plans(solution, pins)
+}
+
+spec fn has_same_pinned(one: Schedule, other: Schedule, pins: Pins) -> Bool {
+  identical(one.puzzle, other.puzzle) and every i, entry in one.entries {
+    if pins.has(entry.resident.person) { entry == other.entries[i] }
+  }
+}
+
+spec fn has_short_plans(plans: Schedule, pins: Pins) -> Bool {
+  every entry in plans.entries {
+    if not pins.has(entry.resident.person) {
+      entry.plan.stops.size <= 1
+        and entry.plan.stops.all(stop => plans.puzzle.setting.town.is_street(stop))
     }
+  }
 }
 
 spec fn differences(plans: Schedule, solution: Schedule) -> Int {
@@ -184,8 +259,19 @@ pub proof fn nudges_always_win(
   lineages: [Lineage],
 ) {
   require is_solution(solution, plans, Pins())
+  decreases pins.size
   claim nudges_win(plans, pins, solution, lineages, walkers(plans))
 
-  line_up(plans, solution)
-  win_within(plans, pins, solution, lineages, walkers(plans))
+  if Nudge.of(plans, pins, solution, lineages) returns nudge {
+    match nudge {
+      :plans_win => {}
+      :one_walk(change) => prove nudges_win(change.plans, pins, solution, lineages, walkers(plans) - 1)
+      :two_walks(change) => last_nudge(change.plans, pins, solution, lineages, walkers(plans) - 1)
+      :unpin(person) => nudges_always_win(plans, without(pins, person), solution, lineages)
+      :way_to_go(_) => if goal_for(plans, pins, solution, lineages) is some(goal) {
+        line_up(plans, goal)
+        win_within(plans, pins, solution, goal, lineages, walkers(plans))
+      }
+    }
+  }
 }

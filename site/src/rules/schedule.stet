@@ -123,17 +123,6 @@ pub fn Schedule.set_departure(edit self, place: Int, departure: Int) {
   @entries[place].outing.departure = departure
 }
 
-// These plans, except that `people` walk as they do in `other`.
-pub fn Schedule.with_walks_from(self, other: Schedule, people: Set<Person>) -> Schedule {
-  require other.puzzle == @puzzle
-
-  entries = List.filled_by(@entries.size, i => {
-    if people.has(@entries[i].resident.person) { other.entries[i] } else { @entries[i] }
-  })
-
-  Schedule { puzzle: @puzzle, entries }
-}
-
 // Someone's stops decide their path.
 pub proof fn has_one_path(one: Schedule, other: Schedule, place: Int) {
   require identical(one.puzzle, other.puzzle) and 0 <= place < one.entries.size

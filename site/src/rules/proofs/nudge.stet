@@ -1,24 +1,53 @@
-// Why nudges reach a win: each that has a way to go leaves one less difference from the solution.
+// Why nudges reach a win: each that has a way to go leaves one less difference from its goal.
 part of nudge
 
 proof fn win_within(
   plans: Schedule,
   pins: Pins,
   solution: Schedule,
+  goal: Schedule,
   lineages: [Lineage],
   count: Int,
 ) {
-  require is_solution(solution, plans, pins) and differences(plans, solution) <= count
+  require is_solution(solution, plans, Pins()) and differences(plans, goal) <= count
+  require is_solution(goal, plans, pins)
+  require if goal_for(plans, pins, solution, lineages) returns found {
+    identical(found, some(goal))
+  }
+
   decreases count
   claim nudges_win(plans, pins, solution, lineages, count)
 
-  if differences(plans, solution) <= 1 { is_within_reach(plans, pins, solution) }
+  if differences(plans, goal) <= 1 { is_within_reach(plans, pins, goal) }
   if Nudge.of(plans, pins, solution, lineages) returns nudge {
     match nudge {
       :plans_win | :unpin(_) => {}
       :one_walk(change) => prove nudges_win(change.plans, pins, solution, lineages, count - 1)
       :two_walks(change) => last_nudge(change.plans, pins, solution, lineages, count - 1)
-      :way_to_go(change) => win_within(change.plans, pins, solution, lineages, count - 1)
+      :way_to_go(change) => {
+        keeps_its_goal(plans, change.plans, pins, solution, goal, lineages)
+        win_within(change.plans, pins, solution, goal, lineages, count - 1)
+      }
+    }
+  }
+}
+
+// The goal stays the same for as long as the pinned walks do.
+proof fn keeps_its_goal(
+  plans: Schedule,
+  next: Schedule,
+  pins: Pins,
+  solution: Schedule,
+  goal: Schedule,
+  lineages: [Lineage],
+) {
+  require identical(solution.puzzle, plans.puzzle) and has_same_pinned(next, plans, pins)
+  require identical(goal_for(plans, pins, solution, lineages), some(goal))
+  claim if goal_for(next, pins, solution, lineages) returns found { identical(found, some(goal)) }
+
+  if with_pinned_walks(solution, plans, pins) returns before {
+    if with_pinned_walks(solution, next, pins) returns after {
+      prove after.entries == before.entries and identical(after, before)
     }
   }
 }
@@ -53,7 +82,7 @@ proof fn gets_nearer(plans: Schedule, pins: Pins, solution: Schedule, change: Ch
   require change.entry().plan == solution.entries[place].plan
     and plans.entries[place] != solution.entries[place]
 
-  claim is_change(plans, change)
+  claim is_allowed(plans, pins, change)
     and differences(change.plans, solution) == differences(plans, solution) - 1
 
   line_up(plans, solution)
@@ -76,5 +105,5 @@ proof fn is_within_reach(plans: Schedule, pins: Pins, solution: Schedule) {
     return
   }
 
-  prove is_change(plans, Change { place, plans: solution })
+  prove is_allowed(plans, pins, Change { place, plans: solution })
 }
