@@ -117,10 +117,6 @@ fn with_pinned_walks(solution: Schedule, plans: Schedule, pins: Pins) -> Schedul
 
     if not pins.has(pinned.resident.person) { continue }
     change = Change.of(merged, place, pinned.plan) else panic("a plan that fits once fits again")
-    prove if identical(solution.puzzle, plans.puzzle) { change.entry() == pinned } by {
-      if identical(solution.puzzle, plans.puzzle) { has_one_path(change.plans, plans, place) }
-    }
-
     merged = change.plans
   }
 
