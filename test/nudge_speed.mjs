@@ -37,3 +37,15 @@ test("each nudge on the way to winning morning 9 comes within three seconds", as
   }
   assert.fail("the nudges didn't win");
 });
+
+// One pin leaves the most to try, and a nudge that finds no way round it has searched twice.
+test("a nudge in morning 9 comes within three seconds, whoever is pinned", async (context) => {
+  for (const name of ["bruno", "flora", "otto", "wanda", "sam", "lena"]) {
+    const save = JSON.stringify({ last_opened: "morning", pins: { morning: [name] } });
+    const tab = await browser.openTab((it) => localStorage.setItem("whistled-across-town", it), save);
+    const { ms, said } = await tab.run(press, "Nudge");
+    context.diagnostic(`${Math.round(ms)} ms: ${said}`);
+    assert.ok(ms < limitMs, `a nudge took ${ms} ms`);
+    assert.match(said, ["wanda", "sam"].includes(name) ? /^There’s a way to go yet/ : /unpinning/);
+  }
+});

@@ -127,8 +127,11 @@ fn with_pinned_walks(solution: Schedule, plans: Schedule, pins: Pins) -> Schedul
 fn in_the_way(plans: Schedule, pins: Pins, solution: Schedule) -> Person {
   claim pins.has(result)
 
-  for change in all_to(plans) {
-    if pins.has(change.person()) and wins(change.plans) { return change.person() }
+  // A single pin makes for the longest searches, and leaves nothing to choose between.
+  if pins.size > 1 {
+    for change in all_to(plans) {
+      if pins.has(change.person()) and wins(change.plans) { return change.person() }
+    }
   }
 
   for place, entry in plans.entries {
