@@ -71,7 +71,7 @@ The brief left the rest open.
     stops, or just one stop. **A nudge looks no further than that,** so it misses a win that needs
     two new stops on one walk. A win by any line counts.
 15. A nudge says the first of these that's true: the plans win, one change can win, changes to two
-    walkers can win, or there's a way to go yet, unless a pin is in that way (rule 24). The same
+    walkers can win, or there's a way to go yet, unless a pin is in the way (rule 24). The same
     plans and pins always get the same nudge, within three seconds.
     - For one walk or two, it picks from every change that's part of such a win. It prefers keeping
       the stops, then no stops, then one stop. Next it prefers the walker who's higher in the
@@ -137,11 +137,20 @@ always ends or never panics, and no claim says what a view draws.
   returning to untouched plans. No save clears it but one that reports a "Start over", and each
   report is checked as it's made. That "Show me" sets it, and that tabs share it, are only tested.
 - **Nudges** (`Nudge.of` and the two proofs below it). A nudge says that the plans win, or that one
-  walk can, if and only if that's so. When it says one or two walks, that many nudges win. From any
-  plans, no more nudges than there are walkers win, and each is a change (rule 14) to one walker
-  alone. That last sentence takes for granted that the morning's known solution wins with at most
-  one stop a walk, which is tested for all nine. That a nudge finds two walks whenever two can win,
-  which change it prefers, and that "Use it" keeps the plans that were drawn, are only tested.
+  unpinned walk can, if and only if that's so. When it says one or two walks, that many nudges win.
+  It asks to unpin only someone who's pinned, and never while the pinned walks are all the known
+  solution's. From any plans and pins, a player who unpins when asked wins in no more changes than
+  there are walkers, and each is a change (rule 14) to one unpinned walker alone. Those last two
+  sentences take for granted that the morning's known solution wins with at most one stop a walk,
+  which is tested for all nine. That a nudge finds two walks whenever two can win, that it mends a
+  solution which the pins spoil, which change or pin it prefers, and that "Use it" keeps the plans
+  that were drawn, are only tested.
+- **Pins** (`Attempt` and progress.stet). No save changes the plan of a walker who's pinned in the
+  newest save, unless it also unpins them. That covers code that's added later, and tabs that missed
+  the pin. Toggling a pin gives the same plans, the same other pins and the same state of being
+  nudged. That only "Start over" unpins and changes a walk in one step is checked on every save.
+  That the map and the bars refuse, that the right pins are saved, and that a pin leaves the saved
+  plans and a playing morning alone, are only tested.
 - **Walks** (`Schedule`). Every errand's walk goes from its own doorstep to its shop's, a street
   tile at a time, within the morning. It visits its stops in order, by the shortest ways, and
   chooses between equal ones as rule 9 says. Viola and Coco are at home all morning, and nobody is
@@ -174,17 +183,19 @@ A map doesn't build unless it has Bruno and Viola, and a shop for everyone but V
 - That a line which the game counts as walkable has plans that walk it. For every line of all nine
   mornings, it agrees with a model that tries each departure with every choice of up to two stops.
 - Each nudge on the way to a win, from all nine untouched mornings and 36 spoiled solutions, is
-  compared with a model that tries every change and every pair. test/nudge_speed.mjs times those of
-  morning 9 in Chromium. The slowest of 80 random plans took 0.4 seconds, and 2.6 with the processor
-  slowed six times. The page waits meanwhile, and dragging does no search.
+  compared with a model that tries every change and every pair. So are those from 28 starts with
+  pins. test/nudge_speed.mjs times those of morning 9 in Chromium. The slowest of 80 random plans
+  took 0.4 seconds, and 2.6 with the processor slowed six times. One pin can mean a second search,
+  and the slowest of 60 such plans took 0.6 seconds, and 3.5 when slowed, so a slow phone may miss
+  rule 15's three seconds there. The page waits meanwhile, and dragging does no search.
 - That every errand can be run in time, that every morning can be won with the page's own controls,
   by the line that its hint gives, and that none is won to begin with.
 - That winning plans which a player has already saved still win (site/src/golden).
 - The page: the times, walks, tunes and verdicts that it shows, placing and dragging stops, pausing,
-  undo, nudges, saving, and fitting a phone. Two tabs or two fingers keep each other's changes, and
-  the keys make the same plans as the pointer. After each event of each page test, the plans have to
-  be the open morning's saved ones, apart from a drag that's under way, and the tune that's narrated
-  has to be one that they lead to.
+  undo, nudges, pins, saving, and fitting a phone. Two tabs or two fingers keep each other's
+  changes, and the keys make the same plans as the pointer. After each event of each page test, the
+  plans and pins have to be the open morning's saved ones, apart from a drag of an unpinned walk
+  that's under way, and the tune that's narrated has to be one that they lead to.
 - The bars' sizes and places (rule 11), for every morning at twelve widths from 320 to 1920 pixels.
 - The sound. test/sound.mjs presses the built page's buttons in Chromium, and measures what comes
   out. All ten voices sound the notes that the tree shows, beat by beat, within 30 cents for a
