@@ -115,42 +115,50 @@ The brief left the rest open.
 
 ## What's proved
 
-These hold for any map and any plans, for every call that returns. It isn't proved that the code
-always ends or never panics, and no claim says what a view draws.
+These hold for any map and any plans. Three gaps apply to all of them:
 
-- **Who learns from whom** (`Family.of`, which the page shows and judges). Bruno starts with the
-  morning's tune. Everyone else who learns does so once, from someone who's outdoors, already knows
-  a tune, is within earshot and isn't Viola. No whistler is nearer, a tie goes to the first in the
-  list, and nobody misses a whistle that they could have heard sooner.
+- It isn't proved that the code always finishes, or never panics.
+- The proofs are about the game's rules. That the page gives them the right morning, plans and pins,
+  and shows and keeps their answers, is only tested. So is all that the pointer and the keys do.
+- The proofs about saving cover each change that the page makes to a save that it can read. Getting
+  that into the browser's storage and back is only tested. A damaged save loses everything, marks
+  included, and if two tabs save within a few milliseconds, one's change may be lost.
+
+What's proved is this:
+
+- **Who learns from whom** (`Family.of`). Bruno starts with the morning's tune. Everyone else who
+  learns does so once, from someone who's outdoors, already knows a tune, is within earshot and
+  isn't Viola. No whistler is nearer, a tie goes to the first in the list, and nobody misses a
+  whistle that they could have heard sooner.
 - **What they learn** (`Family.of` and `Habit.apply`). It's their teacher's tune with their own
-  habit applied once, and its lineage is their teacher's with their own name added. What each of the
-  nine habits does is proved for every pitch and length. Who has which habit is only tested.
+  habit applied once. Its *lineage*, the people whom it has come through, is their teacher's with
+  their own name added. What each of the nine habits does is proved for every pitch and length. Who
+  has which habit is only tested.
 - **Winning** (`Member.wins` and `is_match`). A tune wins if, and only if, it's Viola's and has the
-  same number of notes as the melody, with the same pitches and lengths. That the page judges the
-  right tune against the right melody is only tested.
-- **Solved mornings** (progress.stet). No change to what's saved takes a mark away, and one adds a
-  mark only for the open morning, while the page counts it as won. That mark is the tick only if
-  neither the page nor the newest save has the morning as nudged. That covers code that's added
-  later, since `write` is the only way to save. Its line that hands the proved change to the
-  browser's storage is only tested, and so is that a win gets saved at all.
+  same number of notes as the melody, with the same pitches and lengths.
+- **Solved mornings** (progress.stet). Saving never takes away a morning's mark. It adds one only to
+  the open morning, while the page counts that as won. The mark is a tick only if neither this tab
+  nor the newest save has the morning as nudged. That a win gets saved at all is only tested.
 - **Being nudged** (`Attempt` and progress.stet). Undo never clears it, and Redo does so only by
-  returning to untouched plans. No save clears it but one that reports a "Start over", and each
-  report is checked as it's made. That "Show me" sets it, and that tabs share it, are only tested.
-- **Nudges** (`Nudge.of` and the two proofs below it). A nudge says that the plans win, or that one
-  unpinned walk can, if and only if that's so. When it says one or two walks, that many nudges win.
-  It asks to unpin only someone who's pinned, and never while the pinned walks are all the known
-  solution's. From any plans and pins, a player who unpins when asked wins in no more changes than
-  there are walkers, and each is a change (rule 14) to one unpinned walker alone. Those last two
-  sentences take for granted that the morning's known solution wins with at most one stop a walk,
-  which is tested for all nine. That a nudge finds two walks whenever two can win, that it mends a
-  solution which the pins spoil, which change or pin it prefers, and that "Use it" keeps the plans
-  that were drawn, are only tested.
-- **Pins** (`Attempt` and progress.stet). No save changes the plan of a walker who's pinned in the
-  newest save, unless it also unpins them. That covers code that's added later, and tabs that missed
-  the pin. Toggling a pin gives the same plans, the same other pins and the same state of being
-  nudged. That only "Start over" unpins and changes a walk in one step is checked on every save.
-  That the map and the bars refuse, that the right pins are saved, and that a pin leaves the saved
-  plans and a playing morning alone, are only tested.
+  returning to untouched plans. Saving clears it only when the page says that the morning was
+  started over, and that it really was is checked on every save. That "Show me" sets it, and that
+  tabs share it, are only tested.
+- **What a nudge says** (`Nudge.of` and `nudges_keep_their_word`). It says that the plans win, or
+  else that one change can, exactly when that's so. When it says that one or two walks can win, that
+  many nudges do it. That it finds two walks whenever two can win, and which change it prefers, are
+  only tested.
+- **Nudges reach a win** (`Nudge.of` and `nudges_always_win`). From any plans and pins, a player who
+  takes each nudge, and unpins when asked, wins in no more changes than there are walkers. Each
+  changes one unpinned walk, as rule 14 allows. A nudge asks to unpin only someone who's pinned, and
+  never if every pinned walk is as in the morning's known solution. It may ask for any other pin,
+  even one on a walk that could win: how well it works around pins is only tested. All of this takes
+  for granted that the known solution wins with at most one stop a walk, which is tested for all
+  nine mornings.
+- **Pins** (`Attempt` and progress.stet). Saving never changes a pinned walk unless it also removes
+  the pin, even from a tab that missed the pin. That only "Start over" does both at once is checked
+  on every save. Pinning or unpinning keeps the plans and the other pins, and doesn't change whether
+  the morning is nudged. That the map and the bars refuse, that the right pins are saved, and that a
+  pin leaves the saved plans and a playing morning alone, are only tested.
 - **Walks** (`Schedule`). Every errand's walk goes from its own doorstep to its shop's, a street
   tile at a time, within the morning. It visits its stops in order, by the shortest ways, and
   chooses between equal ones as rule 9 says. Viola and Coco are at home all morning, and nobody is
@@ -158,18 +166,16 @@ always ends or never panics, and no claim says what a view draws.
 - **Changing a plan** (`Schedule.set_plan`). A walker gets the stops that were asked for and the
   nearest departure that fits, and nobody else is changed. A plan is refused only if no walk at all
   could visit its stops in time, and then nothing changes. The reason that's given is only tested.
-- **Adding, moving or removing a stop** (`Grip`). The plan that's asked for keeps the departure and
-  the other stops, in their order. Which turn the stop itself takes is only tested, and so is
-  finding the person's plan.
+- **Adding, moving or removing a stop** (`Grip`). It asks for a plan with the same departure and the
+  same other stops, in their order. That a street can take a stop, and where that stop comes among
+  the others, are only tested.
 - **The tree's branches** (`Family.pupils`). Under each person are all who learned from them, and
   nobody else. Their order, and that each is there once, are only tested.
 - **Where it went astray** (diagnosis.stet and relay.stet). The game knows every line of people
   whose habits would make the melody, and no others. If any plans would walk one, the game counts it
   as walkable. That it counts no others is only tested. The culprit is the first person to leave all
-  of the lines that it counts. No tune on the line by which some plans win is judged to be astray,
-  or to have no way through. Viola's tune has a culprit if, and only if, it's wrong, so the verdict
-  always has someone to name. That the page pairs a morning's lines with the same morning's plans is
-  only tested.
+  of the walkable lines. If some plans win by a line, every tune along it is on course. Viola's tune
+  has a culprit if, and only if, it's wrong, so the verdict always has someone to name.
 
 A map doesn't build unless it has Bruno and Viola, and a shop for everyone but Viola and Coco.
 
