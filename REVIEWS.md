@@ -64,3 +64,80 @@ Touch was emulated, with no real phone, and the sound wasn't checked.
 - Storage that's full or blocked, where play goes on, and the page says that it can't save (looked
   for when blocked). Saves with impossible departures and stops, or the same pin twice.
 - That the stories agree with the lines of people who make each melody.
+
+## 2027-01-08, of 24cceef
+
+A second review of the same code, which looked where the first didn't. That one's three bugs are
+still open, and aren't repeated. Tiles and cases are as above. All were seen in the built page, in
+Chromium. Touch, high contrast and the text size were emulated, and nobody listened to the sound.
+
+### Bugs, worst first
+
+1. **Picking a stop up with Space, and putting it down again, deletes it.**
+   - Input: morning 2, with a stop at (5, 2) for Bruno, and Flora at 7:03 by (9, 3), which wins.
+     With Bruno chosen and the focus on the map, press Right three times and Down, to reach his
+     flag. Press Space. The caption says "Space puts the stop down, and Escape puts it back." Press
+     Space again.
+   - Right: the stop stays at (5, 2). "How to play" says "Space picks a stop up, and puts it down
+     again", and gives removing a stop to Enter.
+   - Seen: the stop is gone, that's saved, and the plans no longer win. Nothing is said. Undo brings
+     it back. A stop that's carried straight off the street and put down is deleted too, as with
+     Pip's at (8, 5) in morning 1, by Space, Down, Space.
+2. **On a phone, a double tap on "Show me" changes Bruno's walk, and loses the suggestion.**
+   - Input: morning 8, untouched, on a touch screen of 360 by 740. Press "Nudge", and then tap the
+     middle of "Show me" twice, a fifth of a second apart.
+   - Right: Sam's suggested walk is shown, and no plan changes until "Use it" (rule 17).
+   - Seen: the page jumps, and the second tap lands on Bruno's row. He now leaves at 7:07, and
+     that's saved. The suggestion is gone, and the morning is nudged all the same. In morning 3 he
+     goes to 7:02, and in morning 5 to 7:08. What the second tap hits depends on the screen. At 740
+     by 360, "Use it" comes under the finger.
+3. **In a high-contrast theme, every walker's bar is invisible.**
+   - Input: morning 1, with forced colors on, as Windows' contrast themes set them. Light or dark.
+   - Right: the bars show, as the clock's slider does. The page's first instruction is "Slide a bar",
+     and morning 1 is about nothing else.
+   - Seen: the bars, their tracks and the clock's hand on them are blank. The chosen walker's name
+     and habit are blank too, so Bruno's row reads only "the baker".
+4. **Rule 11 fails beside a scroll bar, or with large text.** This one is slight.
+   - Input: a desktop window with an ordinary scroll bar, 700 pixels high. Open morning 9 at 544
+     pixels wide, and morning 1 at 320. Or set the browser's text to "Large" (20 pixels), and open
+     morning 1 on a screen of 360.
+   - Right: from 320 pixels up, a minute is at least 12 pixels wide, and nothing scrolls sideways.
+   - Seen: a minute is 11.4 pixels at 544, and still under 12 at 553. At 320 the page scrolls 5
+     pixels sideways. With large text, it's 388 pixels wide on the screen of 360.
+
+### For the owner to decide
+
+- **"On course" can send a player down a line that no plans can win** (rule 8 names this gap). In
+  morning 9, have Bruno leave at 7:06, and give Otto a stop at (1, 5). After playing, Otto and Coco
+  are "On course", and the verdict is "It was on course, but needed to pass through someone else
+  first." Yet no win begins with Bruno and then Otto. A separate search of all street walks found
+  two lines that count as walkable and can't be won. One is Bruno, Otto, Coco, Wanda, Lena, Flora
+  in morning 9, and the other is Bruno, Lena, Pip, Flora, Sam in morning 8.
+- **Looking at another morning forgets Undo.** In morning 9, with any plans, press "Start over",
+  open morning 8, and come back. Undo is disabled, so the plans are gone for good. "Start over" asks
+  nothing first, and is next to Redo. README.md mentions forgetting only for another tab's changes.
+- **Dragging a flag straight off the street removes it,** as a click would. In morning 1, drag Pip's
+  flag from (8, 5) into the water below. A test asks for a slip to count as a click, but a flag
+  that has crossed another street on its way is kept.
+- **On a phone, refusals pile up over the controls.** At 360 by 740 in morning 1, tap (11, 1) three
+  times. Three copies of the refusal cover "Play the morning" for about five seconds. Five copies
+  of a pinned walk's warning reach the map.
+- **"Resume" repeats every tune of the minute.** With the known solution of morning 6, pause while
+  Otto whistles at 7:00. On resuming, "Bruno steps out, whistling" again.
+
+### Tried, with nothing wrong
+
+- 180 plans over all nine mornings, with up to four stops a walk. Every tune and label in the family
+  tree agreed with a separate model. After "Start over" and Undo, each slider was at its own time.
+  The slowest of 20 nudges in morning 9 took 0.3 seconds.
+- Morning 9's win in real time, with live Web Audio: the order of the captions and of the notes, and
+  that muting silences the song. Wins in mornings 1, 3 and 8 while pausing, muting, pinning, asking
+  for nudges and pressing tunes at random. Each got its tick.
+- Shortcuts with the focus on nothing, on a bar, after its button was disabled, and under "How to
+  play", where they rightly do nothing.
+- A stop let go outside the map, a finger that drags one flag across another, and a pinch.
+- Going back to the page with the browser's page cache off, after another tab opened another
+  morning. The old sliders' values weren't put into the new plans.
+- Two tabs saving 5 to 500 milliseconds apart kept both changes. At the same instant one was lost,
+  as README.md says, but no player could do that.
+- Dark mode, and hints, a nudge, the banner and "How to play" on a phone 320 pixels wide.
