@@ -1,5 +1,5 @@
 // What the page tests share: a speaker to listen in on, and the steps of playing the game.
-import test_tabs { BrowserTab, becomes_true, css, open_tab }
+import test_tabs { BrowserTab, becomes_true, css, open_blank_tab, open_tab }
 import ./rules/person { Person }
 import ./rules/solutions { Move }
 import ./sound/score { Tone }
@@ -21,6 +21,25 @@ pub fn open_morning(number: Int) -> BrowserTab {
   tab.click(css("[role=tab]:nth-of-type({number})"))
   tab
 }
+
+pub fn open_on_phone(number: Int) -> BrowserTab {
+  tab = open_blank_tab()
+  tab.add_touch_screen()
+  tab.resize(360, 740)
+  tab.visit("/")
+  tab.set_frame_rate(10)
+  tab.click("Morning {number}")
+  tab
+}
+
+// Scrolls until the target's top is this far down the screen, or as near as the page allows.
+pub fn scroll_until(tab: BrowserTab, target: Str, top: F64) {
+  tab.scroll_by(css("html"), 0.0, tab.bounding_box(target).y - top)
+}
+
+pub fn track(person: Person) -> Text { css(".timetable .person-{person.name} .track") }
+
+pub fn chosen(tab: BrowserTab) -> Text { tab.texts(css(".chosen .who strong"))[0] }
 
 pub fn choose(tab: BrowserTab, person: Person) {
   tab.click(css(".timetable .person-{person.name} .who"))
