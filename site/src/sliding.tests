@@ -1,8 +1,14 @@
 // The bars under a mouse and a finger. The first morning's tracks are 16 minutes long.
+import random
 import test_tabs { BrowserTab, css }
-import ./player { nudge_in, open_morning, open_on_phone, scroll_until, times, track }
+import ./player {
+  Silent, chosen, nudge_in, open_morning, open_on_phone, scroll_until, show_nudge, times,
+  toggle_pin, track,
+}
+import ./rules/person { Person }
+import ./sound/speaker { Speaker }
 
-with test_tabs
+with test_tabs, Speaker = Silent {}
 
 // The middle of a minute, in pixels along a track.
 fn over(tab: BrowserTab, minute: Int) -> F64 {
@@ -27,4 +33,40 @@ test "a swipe up from a bar or its track scrolls the page, and leaves the walk a
   expect times(open_morning(1), :pip) == "7:03 to 7:13"
   tab.click("Undo")
   expect times(tab, :pip) == "7:00 to 7:10" and tab.is_disabled("Undo")
+}
+
+// All that a player could lose to a stray touch.
+fn belongings(tab: BrowserTab) -> List<Text> {
+  tab.texts(css(".times, .nudge p, .clock-bar .primary"))
+    + [chosen(tab), "{tab.is_disabled("Undo")}", tab.stored(:local, "whistled-across-town") else ""]
+}
+
+test "no swipe that scrolls changes anything, wherever it starts and however it wobbles or slants" {
+  set_time_limit(3m)
+  (number, pinned) = each((5, Person.flora), (9, Person.wanda))
+  tab = open_on_phone(number)
+  toggle_pin(tab, pinned)
+  tab.reload()
+  show_nudge(tab)
+  tab.press("p")
+  before = belongings(tab)
+  expect before.has("Pause") and nudge_in(tab).size == 2
+
+  places = [track(:bruno), track(pinned), track(:sam), track(:viola)][..]
+    + [css(".timetable header"), css(".timetable li.person-sam"), css("#advice")]
+  var dice = random.new(number)
+  for _ in 0..25 {
+    place = places[dice.below(places.size)]
+    scroll_until(tab, place, 400.0)
+    box = tab.bounding_box(place)
+    (x, y) = (box.width * (0.02 + 0.96 * dice.float()), box.height * (0.2 + 0.6 * dice.float()))
+    (wobble, slant) = (F64(dice.below(25) - 12), F64(dice.below(121) - 60))
+    tab.finger_down(place, x, y)
+    tab.finger_move(place, x + wobble, y)
+    expect belongings(tab) == before
+    tab.finger_move(place, x + slant, y + [-150.0, 150.0][dice.below(2)])
+    tab.finger_up()
+    expect (tab.bounding_box(place).y - box.y).abs() > 20.0
+    expect belongings(tab) == before
+  }
 }
