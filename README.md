@@ -113,6 +113,13 @@ The brief left the rest open.
       has nothing to show. It names a pinned walker who could win by one change, or else the highest
       whose walk differs from the known solution. **A win with those pins may still exist.**
 
+### Changing only what was meant
+
+25. **Scrolling the page never changes a walk.** A swipe that scrolls, from a bar or its track,
+    chooses nobody, leaves no step to undo, and disturbs neither a nudge nor a morning that's
+    playing. So a finger does nothing there until it lifts, or has gone over 15 pixels sideways, and
+    more sideways than up or down. From then on it can't scroll.
+
 ## What's proved
 
 These hold for any map and any plans. Three gaps apply to all of them:

@@ -1,5 +1,5 @@
 import test_tabs { BrowserTab, css, open_tab }
-import ./player { click_tile, open_morning, point, skip_through, times }
+import ./player { click_tile, open_morning, point, skip_through, times, track }
 
 with test_tabs
 
@@ -20,11 +20,9 @@ test "changes are undone and redone one at a time, and the result is saved" {
 test "dragging a bar along the morning is one step to undo" {
   tab = open_morning(1)
   minute_width = tab.bounding_box("Bruno leaves at").width / 16.0
-  tab.point_at("Bruno leaves at", 3.5 * minute_width, 10.0)
+  tab.point_at(track(:bruno), 3.5 * minute_width, 10.0)
   tab.pointer_down()
-  for minutes in [4.5, 5.5, 7.5] {
-    tab.point_at("Bruno leaves at", minutes * minute_width, 10.0)
-  }
+  for minutes in [4.5, 5.5, 7.5] { tab.point_at(track(:bruno), minutes * minute_width, 10.0) }
 
   expect times(tab, :bruno) == "7:04 to 7:10"
   tab.pointer_up()
@@ -58,8 +56,8 @@ test "Undo takes back a win's ovation, and never reaches into another morning" {
 test "a bar stays where an interrupted touch left it, through later changes and a reload" {
   tab = open_morning(1)
   minute_width = tab.bounding_box("Bruno leaves at").width / 16.0
-  tab.finger_down("Bruno leaves at", 3.5 * minute_width, 10.0)
-  tab.finger_move("Bruno leaves at", 7.5 * minute_width, 10.0)
+  tab.finger_down(track(:bruno), 3.5 * minute_width, 10.0)
+  tab.finger_move(track(:bruno), 7.5 * minute_width, 10.0)
   tab.cancel_touch()
   expect times(tab, :bruno) == "7:04 to 7:10"
   tab.type("Pip leaves at", "1")
@@ -70,10 +68,10 @@ test "a bar stays where an interrupted touch left it, through later changes and 
 test "two fingers can slide two bars at once" {
   tab = open_morning(1)
   minute_width = tab.bounding_box("Bruno leaves at").width / 16.0
-  tab.finger_down("Bruno leaves at", 3.5 * minute_width, 10.0)
-  tab.finger_move("Bruno leaves at", 7.5 * minute_width, 10.0)
-  tab.finger_down("Pip leaves at", 5.5 * minute_width, 10.0, finger: 2)
-  tab.finger_move("Pip leaves at", 8.5 * minute_width, 10.0, finger: 2)
+  tab.finger_down(track(:bruno), 3.5 * minute_width, 10.0)
+  tab.finger_move(track(:bruno), 7.5 * minute_width, 10.0)
+  tab.finger_down(track(:pip), 5.5 * minute_width, 10.0, finger: 2)
+  tab.finger_move(track(:pip), 8.5 * minute_width, 10.0, finger: 2)
   for finger in [1, 2] { tab.finger_up(finger: finger) }
   expect tab.texts(css(".times strong")) == ["7:04", "7:03"]
 }
@@ -83,8 +81,8 @@ type Control = brunos_bar | pips_bar | town
 fn slide(tab: BrowserTab, control: Control, finger: Int) {
   minute_width = tab.bounding_box("Bruno leaves at").width / 16.0
   (target, from, to, y) = match control {
-    :brunos_bar => ("Bruno leaves at", 3.5 * minute_width, 5.5 * minute_width, 10.0)
-    :pips_bar => ("Pip leaves at", 5.5 * minute_width, 8.5 * minute_width, 10.0)
+    :brunos_bar => (track(:bruno), 3.5 * minute_width, 5.5 * minute_width, 10.0)
+    :pips_bar => (track(:pip), 5.5 * minute_width, 8.5 * minute_width, 10.0)
     :town => (css("#town"), 270.0, 330.0, 230.0)
   }
 

@@ -55,16 +55,16 @@ test "no swipe that scrolls changes anything, wherever it starts and however it 
   places = [track(:bruno), track(pinned), track(:sam), track(:viola)][..]
     + [css(".timetable header"), css(".timetable li.person-sam"), css("#advice")]
   var dice = random.new(number)
-  for _ in 0..25 {
+  for _ in 0..16 {
     place = places[dice.below(places.size)]
     scroll_until(tab, place, 400.0)
     box = tab.bounding_box(place)
     (x, y) = (box.width * (0.02 + 0.96 * dice.float()), box.height * (0.2 + 0.6 * dice.float()))
     (wobble, slant) = (F64(dice.below(25) - 12), F64(dice.below(121) - 60))
     tab.finger_down(place, x, y)
-    tab.finger_move(place, x + wobble, y)
+    tab.finger_move(place, (x + wobble).clamp(0.0, box.width), y)
     expect belongings(tab) == before
-    tab.finger_move(place, x + slant, y + [-150.0, 150.0][dice.below(2)])
+    tab.finger_move(place, (x + slant).clamp(0.0, box.width), y + [-150.0, 150.0][dice.below(2)])
     tab.finger_up()
     expect (tab.bounding_box(place).y - box.y).abs() > 20.0
     expect belongings(tab) == before

@@ -74,11 +74,12 @@ input {
   appearance: none;
   background: none;
   border-radius: 6px;
-  cursor: ew-resize;
+  pointer-events: none;
 }
 
-/* A pinned bar loses its grip, and a press goes through it to the track, which chooses the walker. */
-input:disabled { --bar: var(--coat); opacity: 1; pointer-events: none; }
+/* A pinned bar loses its grip. */
+input:disabled { --bar: var(--coat); opacity: 1; }
+.track:has(input:enabled) { cursor: ew-resize; touch-action: pan-y; user-select: none; }
 
 input:focus-visible { outline: 2px solid var(--ring); outline-offset: 1px; }
 

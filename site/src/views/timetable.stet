@@ -11,6 +11,7 @@ import ./figures { Portrait }
 import ./help { Primer }
 import ./suggestion { SuggestedBar }
 import ./tool { Tool }
+import ./track { Track }
 
 pub view Timetable() {
   <section class="panel timetable" style.--minutes={game.puzzle.deadline + 1}>
@@ -89,7 +90,7 @@ view Departure(entry: Entry) {
   live person = entry.resident.person
   live outing = entry.outing
 
-  <div class="track" style.--outdoors={@outing.path.size} on.pointerdown={game.select(@person)}>
+  <Track class="track" entry={entry} style.--outdoors={@outing.path.size}>
     if nudging.suggestion is some(change) and change.person() == @person {
       <SuggestedBar change={change}/>
     }
@@ -103,10 +104,9 @@ view Departure(entry: Entry) {
       disabled={game.pins.has(@person)}
       on.input={game.try_departure(@person, value)}
       on.change={game.finish_slide()}
-      on.pointercancel={game.finish_slide()}
     />
     <Marks person={@person}/>
-  </div>
+  </Track>
   <span class="times">
     <strong>{clock_time(@outing.departure)}</strong>
     <small>"to {clock_time(@outing.arrival())}"</small>

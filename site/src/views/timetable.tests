@@ -1,5 +1,5 @@
 import test_tabs { css }
-import ../player { arrange, choose, open_morning, times }
+import ../player { arrange, choose, open_morning, times, track }
 import ../rules/puzzles
 import ../rules/solutions { move }
 
@@ -65,8 +65,8 @@ test "a finger can pick a minute of the longest morning, on a small phone" {
   tab.resize(each(320, 360), 740)
   minute_width = tab.bounding_box("Bruno leaves at").width / 17.0
   expect minute_width >= 12.0
-  tab.finger_down("Bruno leaves at", 5.0 * minute_width, 10.0)
-  tab.finger_move("Bruno leaves at", 8.0 * minute_width, 10.0)
+  tab.finger_down(track(:bruno), 5.0 * minute_width, 10.0)
+  tab.finger_move(track(:bruno), 8.0 * minute_width, 10.0)
   tab.finger_up()
   expect times(tab, :bruno) == "7:03 to 7:12"
 }
