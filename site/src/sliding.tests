@@ -2,7 +2,7 @@
 import random
 import test_tabs { BrowserTab, css }
 import ./player {
-  Silent, chosen, nudge_in, open_morning, open_on_phone, scroll_until, show_nudge, times,
+  Silent, choose, chosen, nudge_in, open_morning, open_on_phone, scroll_until, show_nudge, times,
   toggle_pin, track,
 }
 import ./rules/person { Person }
@@ -69,4 +69,85 @@ test "no swipe that scrolls changes anything, wherever it starts and however it 
     expect (tab.bounding_box(place).y - box.y).abs() > 20.0
     expect belongings(tab) == before
   }
+}
+
+type Pointer = mouse | finger
+
+fn Pointer.open(self, number: Int) -> BrowserTab {
+  if self == :mouse { open_morning(number) } else { open_on_phone(number) }
+}
+
+fn Pointer.press(self, tab: BrowserTab, person: Person, x: F64) {
+  if self == :finger {
+    tab.finger_down(track(person), x, 12.0)
+  } else {
+    tab.point_at(track(person), x, 12.0)
+    tab.pointer_down()
+  }
+}
+
+fn Pointer.move(self, tab: BrowserTab, person: Person, x: F64) {
+  if self == :finger {
+    tab.finger_move(track(person), x, 12.0)
+  } else {
+    tab.point_at(track(person), x, 12.0)
+  }
+}
+
+fn Pointer.lift(self, tab: BrowserTab) {
+  if self == :finger { tab.finger_up() } else { tab.pointer_up() }
+}
+
+// Presses Pip's track over the first of these minutes, goes over the rest, and lets go.
+fn Pointer.stroke(self, tab: BrowserTab, minutes: [Int]) {
+  @press(tab, :pip, over(tab, minutes[0]))
+  for minute in minutes[1..] { @move(tab, :pip, over(tab, minute)) }
+  @lift(tab)
+}
+
+test "a bar moves as far as the pointer, wherever it's held, as one step to undo" {
+  pointer = each(Pointer.all)
+  tab = pointer.open(1)
+  tab.type("Pip leaves at", "3")
+  for (from, to, expected) in [
+    (12, 11, "7:02 to 7:12"),
+    (4, 5, "7:04 to 7:14"),
+    (4, 15, "7:05 to 7:15"),
+  ] {
+    pointer.stroke(tab, [from, to])
+    expect times(tab, :pip) == expected
+    tab.click("Undo")
+    expect times(tab, :pip) == "7:03 to 7:13"
+  }
+}
+
+test "a click on a bar only chooses its walker, and one on the empty track moves it unless pinned" {
+  pointer = each(Pointer.all)
+  tab = pointer.open(1)
+  tab.type("Pip leaves at", "3")
+  for control in ["Nudge", "Play the morning"] { tab.press_in(control, "enter") }
+  for minute in [4, 12] {
+    choose(tab, :bruno)
+    pointer.stroke(tab, [minute])
+    expect chosen(tab) == "Pip" and times(tab, :pip) == "7:03 to 7:13"
+    expect tab.is_visible("Pause") and nudge_in(tab).size == 1
+  }
+
+  pointer.stroke(tab, [15])
+  expect times(tab, :pip) == "7:05 to 7:15"
+  toggle_pin(tab, :pip)
+  pointer.stroke(tab, [10, 7])
+  choose(tab, :bruno)
+  pointer.stroke(tab, [0])
+  expect chosen(tab) == "Pip" and times(tab, :pip) == "7:05 to 7:15"
+}
+
+test "the keys go on from a bar that's been clicked or dragged" {
+  tab = open_morning(1)
+  Pointer.mouse.stroke(tab, [5])
+  tab.press("right")
+  expect times(tab, :pip) == "7:01 to 7:11"
+  Pointer.mouse.stroke(tab, [6, 8])
+  tab.press("right")
+  expect times(tab, :pip) == "7:04 to 7:14"
 }
