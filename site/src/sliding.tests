@@ -151,3 +151,52 @@ test "the keys go on from a bar that's been clicked or dragged" {
   tab.press("right")
   expect times(tab, :pip) == "7:04 to 7:14"
 }
+
+fn departure(tab: BrowserTab, person: Person) -> Int {
+  times(tab, person)[2..4].to_int() else panic("those are the minutes")
+}
+
+test "wherever a bar is held and wherever it's taken, it's as far on as the pointer, if that fits" {
+  set_time_limit(3m)
+  pointer = each(Pointer.all)
+  (number, minutes, person, duration) = each((1, 16, Person.pip, 10), (5, 14, Person.wanda, 5))
+  tab = pointer.open(number)
+  scroll_until(tab, track(person), 400.0)
+  width = tab.bounding_box(track(person)).width
+  minute_width = width / F64(minutes)
+  var dice = random.new(number)
+  for _ in 0..8 {
+    before = departure(tab, person)
+    start = (F64(before) + 0.1 + dice.float() * (F64(duration) + 0.8)) * minute_width
+    pointer.press(tab, person, start)
+    var expected = before, is_sliding = pointer == :mouse
+    for _ in 0..=dice.below(3) {
+      reach = [1.0, 6.0][dice.below(2)] * minute_width
+      x = (start + (2.0 * dice.float() - 1.0) * reach).clamp(0.0, width)
+      pointer.move(tab, person, x)
+      wanted = F64(before) + (x - start) / minute_width
+      expected = wanted.round().to_int_clamped(0, minutes - 1 - duration)
+      if (x - start).abs() > 15.0 { is_sliding = true }
+      if is_sliding { expect departure(tab, person) == expected }
+    }
+
+    pointer.lift(tab)
+    expect departure(tab, person) == expected
+    if expected == before { continue }
+    tab.press("ctrl+z")
+    expect departure(tab, person) == before
+    tab.press("ctrl+shift+z")
+  }
+}
+
+test "a held bar never moves against the pointer, even after something else has moved it" {
+  tab = open_morning(1)
+  Pointer.mouse.stroke(tab, [5])
+  Pointer.mouse.press(tab, :pip, over(tab, 5))
+  Pointer.mouse.move(tab, :pip, over(tab, 9))
+  expect departure(tab, :pip) == 4
+  open_morning(1).type("Pip leaves at", "1")
+  expect departure(tab, :pip) == 1
+  Pointer.mouse.move(tab, :pip, over(tab, 8))
+  expect departure(tab, :pip) == 0
+}
