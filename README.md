@@ -119,6 +119,11 @@ The brief left the rest open.
     chooses nobody, leaves no step to undo, and disturbs neither a nudge nor a morning that's
     playing. So a finger does nothing there until it lifts, or has gone over 15 pixels sideways, and
     more sideways than up or down. From then on it can't scroll.
+26. **A held bar follows the pointer, and never moves against it.** Wherever it's held, it moves as
+    far as the pointer has, to the nearest minute that fits, and a slide is one step to undo. If a
+    key, Undo or another tab moves it meanwhile, it goes on from there. A click or tap on the bar
+    only chooses the walker. One on the empty track brings the bar's middle there, or as near as
+    fits, and a drag from there takes it on.
 
 ## What's proved
 

@@ -90,7 +90,7 @@ view Departure(entry: Entry) {
   live person = entry.resident.person
   live outing = entry.outing
 
-  <Track class="track" entry={entry} style.--outdoors={@outing.path.size}>
+  <Track class="track" person={@person} style.--outdoors={@outing.path.size}>
     if nudging.suggestion is some(change) and change.person() == @person {
       <SuggestedBar change={change}/>
     }
