@@ -1,7 +1,8 @@
 // In the first morning, Bruno walks from (1, 1) to (5, 3), which takes six of the 15 minutes.
 import random
 import test_tabs { BrowserTab, css, open_tab }
-import ./player { choose, click_tile, open_morning, point, times }
+import ./player { arrange, choose, click_tile, nudge_in, open_morning, point, times }
+import ./rules/solutions
 
 with test_tabs
 
@@ -187,4 +188,37 @@ test "a key that's held down on the map acts once" {
   tab.key_up(key)
   if key == "space" { tab.press(key) }
   expect flags(tab) == 1
+}
+
+fn press_keys(tab: BrowserTab, keys: Str) {
+  for key in keys.words() { tab.press_in(css("#town"), key) }
+}
+
+fn has_only_flag_at(tab: BrowserTab, x: Int, y: Int) -> Bool {
+  flags(tab) == 1
+    and tab.attribute(css(".stop"), "transform") == "translate({60 * x + 30}.0 {60 * y + 30}.0)"
+}
+
+test "Space puts a stop back down where it was, or was last on the street, with no step to undo" {
+  tab = open_morning(2)
+  arrange(tab, [solutions.move(:bruno, 0, [(5, 2)]), solutions.move(:flora, 3, [(9, 3)])])
+  tab.reload()
+  press_keys(tab, "right right right down")
+  for keys in ["space space", "space right space"] {
+    press_keys(tab, keys)
+    expect has_only_flag_at(tab, 5, 2) and tab.is_disabled("Undo")
+  }
+
+  tab.click("Nudge")
+  expect nudge_in(tab) == ["These plans win. Play the morning."]
+}
+
+test "Space adds a stop where there's none, and moves it, and Enter removes it" {
+  tab = open_morning(2)
+  press_keys(tab, "right right right down space space")
+  expect has_only_flag_at(tab, 5, 2)
+  press_keys(tab, "space up space")
+  expect has_only_flag_at(tab, 5, 1)
+  press_keys(tab, "enter")
+  expect flags(tab) == 0
 }
