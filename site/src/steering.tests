@@ -1,10 +1,13 @@
 // In the first morning, Bruno walks from (1, 1) to (5, 3), which takes six of the 15 minutes.
 import random
-import test_tabs { BrowserTab, css, open_tab }
-import ./player { arrange, choose, click_tile, nudge_in, open_morning, point, times }
+import test_tabs { BrowserTab, css, open_blank_tab, open_tab }
+import ./player { Silent, arrange, choose, click_tile, nudge_in, open_morning, point, times }
+import ./rules/puzzles
 import ./rules/solutions
+import ./rules/town { Spot }
+import ./sound/speaker { Speaker }
 
-with test_tabs
+with test_tabs, Speaker = Silent {}
 
 fn flags(tab: BrowserTab) -> Int { tab.count(css(".stop")) }
 
@@ -221,4 +224,38 @@ test "Space adds a stop where there's none, and moves it, and Enter removes it" 
   expect has_only_flag_at(tab, 5, 1)
   press_keys(tab, "enter")
   expect flags(tab) == 0
+}
+
+// Bruno leaves as late as he can, so that a longer walk would have to leave earlier.
+const two_stops = `{"last_opened": "twinkle", "plans": {"twinkle": {"bruno": `
+  + `{"departure": 5, "stops": [{"x": 5, "y": 2}, {"x": 5, "y": 5}]}}}}`
+
+test "however the keys carry a stop, it ends on its last street, and if that's its own, as it was" {
+  set_time_limit(2m)
+  tab = open_blank_tab()
+  tab.store(:local, "whistled-across-town", two_stops)
+  tab.visit("/")
+  press_keys(tab, "right right right down p space")
+
+  origin = Spot { x: 5, y: 2 }
+  var spot = origin, last_street = origin, has_left = false
+  for _ in 0..each(0, 1, 2) {
+    (key, right, down) = each(arrows)
+    tab.press(key)
+    spot = spot.moved(right, down)
+    if puzzles.all[1].setting.town.is_street(spot) { last_street = spot }
+    if last_street != origin { has_left = true }
+  }
+
+  tab.press(each("space", "enter"))
+  expect tab.is_visible("Pause") == not has_left
+  expect tab.is_disabled("Undo") == (last_street == origin)
+  if last_street == origin {
+    expect tab.stored(:local, "whistled-across-town") == two_stops
+  }
+
+  tab.reload()
+  expect flags(tab) == 2
+  expect tab.attribute(css(":nth-child(1 of .stop)"), "transform")
+    == "translate({60 * last_street.x + 30}.0 {60 * last_street.y + 30}.0)"
 }
