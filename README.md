@@ -124,6 +124,11 @@ The brief left the rest open.
     key, Undo or another tab moves it meanwhile, it goes on from there. A click or tap on the bar
     only chooses the walker. One on the empty track brings the bar's middle there, or as near as
     fits, and a drag from there takes it on.
+27. **Picking a stop up with Space, and putting it down in the same place, changes nothing,** and
+    leaves no step to undo. Carrying it onto another street meanwhile does take away a nudge and
+    stop a morning that's playing, as any drag does. A stop that the keys put down off the street
+    stays on the last street that it was over. Enter puts a held stop down as Space does, and
+    otherwise adds or removes one.
 
 ## What's proved
 

@@ -82,7 +82,8 @@ pub fn finish_slide() {
 pub fn try_out(person: Person, plan: Plan) {
   var changed = @schedule
   changed.set_plan(person, plan)
-  if changed != @schedule { nudging.dismiss() }
+  if changed == @schedule { return }
+  nudging.dismiss()
   @draft = changed
   morning.interrupt()
 }

@@ -60,7 +60,10 @@ pub fn release(hand: Hand) {
   held = @drag else return
   if held.hand != hand { return }
   @drag = none
-  if held.has_moved { game.settle() } else { click(held.grip) }
+
+  // A pointer that hasn't moved has clicked, but the keys only put a stop down.
+  is_click = not held.has_moved and (held.grip.is_new or hand != :keys)
+  if is_click { click(held.grip) } else { game.settle() }
   if held.refusal is some(refusal) { explain(refusal, held.grip.person.title) }
 }
 
@@ -88,9 +91,10 @@ pub fn pick_up_or_put_down() {
   if @is_held_by_keys { release(:keys) } else { press(:keys, spot) }
 }
 
+// If the keys hold a stop already, this only puts it down.
 pub fn click_cursor() {
   pick_up_or_put_down()
-  release(:keys)
+  if @is_held_by_keys and @drag.take() is some(held) { click(held.grip) }
 }
 
 fn click(grip: Grip) {

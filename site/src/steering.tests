@@ -11,6 +11,8 @@ with test_tabs, Speaker = Silent {}
 
 fn flags(tab: BrowserTab) -> Int { tab.count(css(".stop")) }
 
+fn tile(x: Int, y: Int) -> Text { "translate({60 * x + 30}.0 {60 * y + 30}.0)" }
+
 fn start_drag(tab: BrowserTab, tiles: [(Int, Int)]) {
   for i, (x, y) in tiles {
     point(tab, x, y)
@@ -149,19 +151,24 @@ test "the keys make the same plans as the pointer does, over any clicks and drag
     for key in ["escape", "left", "up"] { by_keys.press_in(css("#town"), key) }
     for _ in 0..x { by_keys.press("right") }
     for _ in 0..y { by_keys.press("down") }
-    by_keys.press("space")
+    ending = ["space", "space", "enter", "escape", "click"][dice.below(5)]
+    var would_remove = by_keys.count(css(".stop[transform='{tile(x, y)}']")) == 1
+    if ending != "click" {
+      by_keys.press("space")
+      for _ in 0..dice.below(5) {
+        (key, right, down) = arrows[dice.below(4)]
+        (x, y) = ((x + right).clamp(0, 11), (y + down).clamp(0, 6))
+        point(by_pointer, x, y)
+        by_keys.press(key)
+        if puzzles.all[0].setting.town.is_street(Spot { x, y }) { would_remove = false }
+      }
 
-    for _ in 0..dice.below(5) {
-      (key, right, down) = arrows[dice.below(4)]
-      (x, y) = ((x + right).clamp(0, 11), (y + down).clamp(0, 6))
-      point(by_pointer, x, y)
-      by_keys.press(key)
+      // The keys put back a stop that has been on no other street, where the pointer removes it.
+      if ending == "escape" or would_remove { by_pointer.press("escape") }
     }
 
-    ending = ["space", "space", "enter", "escape"][dice.below(4)]
-    if ending == "escape" { by_pointer.press(ending) }
     by_pointer.pointer_up()
-    by_keys.press(ending)
+    by_keys.press(if ending == "click" { "enter" } else { ending })
     expect by_keys.texts(css(".minute")) == by_pointer.texts(css(".minute"))
     expect by_keys.stored(:local, "whistled-across-town")
       == by_pointer.stored(:local, "whistled-across-town")
@@ -198,8 +205,7 @@ fn press_keys(tab: BrowserTab, keys: Str) {
 }
 
 fn has_only_flag_at(tab: BrowserTab, x: Int, y: Int) -> Bool {
-  flags(tab) == 1
-    and tab.attribute(css(".stop"), "transform") == "translate({60 * x + 30}.0 {60 * y + 30}.0)"
+  flags(tab) == 1 and tab.attribute(css(".stop"), "transform") == tile(x, y)
 }
 
 test "Space puts a stop back down where it was, or was last on the street, with no step to undo" {
@@ -257,5 +263,5 @@ test "however the keys carry a stop, it ends on its last street, and if that's i
   tab.reload()
   expect flags(tab) == 2
   expect tab.attribute(css(":nth-child(1 of .stop)"), "transform")
-    == "translate({60 * last_street.x + 30}.0 {60 * last_street.y + 30}.0)"
+    == tile(last_street.x, last_street.y)
 }
