@@ -1,7 +1,7 @@
 import test_tabs { BrowserTab, becomes_true, css, wait }
 import ./player {
   Silent, arrange, choose, click_tile, is_nudged, open_morning, pinned, play_through, point,
-  skip_through, times, toggle_pin,
+  skip_through, times, toggle_pin, track,
 }
 import ./rules/solutions { move }
 import ./sound/speaker { Speaker }
@@ -136,4 +136,17 @@ test "a finger can pin a walk on a small phone" {
   expect tab.bounding_boxes(css(".pin")).all(pin => pin.width >= 32.0 and pin.height >= 32.0)
   tab.tap("Pin Lena’s walk")
   expect pinned(tab) == ["Lena"]
+}
+
+test "undoing a pin leaves a morning playing, after a bar has been slid away and back" {
+  tab = open_morning(1)
+  toggle_pin(tab, :bruno)
+  minute_width = tab.bounding_box(track(:pip)).width / 16.0
+  tab.point_at(track(:pip), 5.5 * minute_width, 10.0)
+  tab.pointer_down()
+  for minutes in [6.5, 5.5] { tab.point_at(track(:pip), minutes * minute_width, 10.0) }
+  is_still_held = each(false, true)
+  if not is_still_held { tab.pointer_up() }
+  for key in ["p", "ctrl+z"] { tab.press(key) }
+  expect pinned(tab) == [] and tab.is_visible("Pause")
 }
