@@ -97,7 +97,7 @@ pub fn settle() {
 }
 
 pub fn drop_draft() {
-  if @draft.take() is not none { morning.interrupt() }
+  if @draft.take() is some(dropped) and dropped != @settled.plans { morning.interrupt() }
 }
 
 fn abandon_drag() {
