@@ -1,0 +1,105 @@
+#!/usr/bin/env node
+// Looks at the built page in a high-contrast theme. This is a script because a page test can
+// neither force colors nor read a picture.
+import assert from "node:assert/strict";
+import { after, test } from "node:test";
+import { startBrowser } from "./chromium.mjs";
+import { takePicture } from "./picture.mjs";
+
+// The least contrast that WCAG asks of a control.
+const enough = 3;
+
+// If anything hangs, this ends the script, and Chromium quits when its pipe closes.
+setTimeout(() => process.exit(1), 4 * 60_000).unref();
+const browser = await startBrowser(process.env.SITE);
+after(browser.stop);
+
+async function open(save, scheme, width) {
+  const store = (it) => localStorage.setItem("whistled-across-town", it);
+  const tab = await browser.openTab(store, JSON.stringify(save));
+  const screen = { width, height: width < 992 ? 3000 : 1300, deviceScaleFactor: 1, mobile: false };
+  await tab.send("Emulation.setDeviceMetricsOverride", screen);
+  await tab.send("Emulation.setEmulatedMedia", {
+    features: [
+      { name: "forced-colors", value: "active" },
+      { name: "prefers-color-scheme", value: scheme },
+      { name: "prefers-reduced-motion", value: "reduce" },
+    ],
+  });
+  return tab;
+}
+
+// Runs in the page.
+async function press(...labels) {
+  for (const label of labels) {
+    const isIt = (it) => (it.ariaLabel ?? it.textContent) === label;
+    [...document.querySelectorAll("button")].find(isIt).click();
+    for (let frames = 0; frames < 2; frames++) await new Promise(requestAnimationFrame);
+  }
+  for (const it of document.getAnimations()) if (it instanceof CSSTransition) it.finish();
+}
+
+// Runs in the page. Returns where the parts of each row of the errands are.
+function measureRows() {
+  return [...document.querySelectorAll(".timetable ul > li")].map((row) => {
+    const box = (selector) => row.querySelector(selector)?.getBoundingClientRect().toJSON();
+    const slider = row.querySelector("input");
+    return {
+      name: row.querySelector("strong").textContent,
+      minutes: Number(getComputedStyle(row).getPropertyValue("--minutes")),
+      walk: slider && { departure: Number(slider.value), latest: Number(slider.max) },
+      ...{ who: box(".who"), words: [box(".who strong"), box(".who small")], pin: box(".pin") },
+      ...{ track: box(".track"), hand: box(".now"), suggested: box(".suggested-bar") },
+    };
+  });
+}
+
+// A point early in a minute, clear of its lines, the clock's hand and a bar's grip.
+function spot({ track, minutes }, minute) {
+  return { x: track.x + (track.width * (minute + 0.25)) / minutes, y: track.y + track.height / 2 - 7 };
+}
+
+function checkRows(picture, rows, { chosen, pinned, suggested }) {
+  const shows = (what, ...boxes) => assert.ok(picture.contrast(...boxes) >= enough, what);
+  const page = { x: 1, y: rows[0].track.y };
+  const standsOut = (box) => picture.contrast(page, box) >= enough;
+  for (const row of rows) {
+    const { name, track, hand, walk } = row;
+    for (const words of row.words) shows(`${name}'s name and habit`, words);
+    shows(`${name}'s track`, { x: track.right - 10, y: track.bottom - 2, height: 4 });
+    shows(`the hand on ${name}'s track`, { x: hand.x - 2, y: spot(row, 0).y, width: 6 });
+    if (!walk) continue;
+
+    const length = row.minutes - walk.latest;
+    for (const minute of [walk.departure + 1, walk.departure + length - 1]) {
+      shows(`${name}'s bar`, page, spot(row, minute));
+    }
+    assert.ok(!standsOut(spot(row, row.minutes - 1)), `the end of ${name}'s track is empty`);
+    assert.equal(standsOut({ x: row.who.right - 4, y: row.who.y + 4 }), name === chosen, name);
+    assert.equal(standsOut({ x: row.pin.x + 4, y: row.pin.y + 5 }), name === pinned, name);
+    assert.equal(row.suggested !== undefined, name === suggested);
+  }
+
+  // A suggestion's edge is dashed, so it has both ink and gaps.
+  const { x, y, width } = rows.find((row) => row.name === suggested).suggested;
+  shows("the suggested bar's dashes", { x: x + 8, y: y + 1, width: width - 16 });
+}
+
+const fifthMorning = {
+  last_opened: "doodle",
+  plans: { doodle: { wanda: { departure: 3, stops: [{ x: 7, y: 2 }] } } },
+  pins: { doodle: ["flora"] },
+};
+
+for (const scheme of ["light", "dark"]) {
+  test(`the errands show in a ${scheme} high-contrast theme`, async () => {
+    for (const width of [1280, 360]) {
+      const tab = await open(fifthMorning, scheme, width);
+      await tab.run(press, "Nudge", "Show me");
+      const said = await tab.run(() => document.querySelector("#instruction").textContent);
+      assert.equal(said, "Have Bruno leave at 7:01.");
+      const expected = { chosen: "Bruno", pinned: "Flora", suggested: "Bruno" };
+      checkRows(await takePicture(tab), await tab.run(measureRows), expected);
+    }
+  });
+}
