@@ -14,11 +14,15 @@ setTimeout(() => process.exit(1), 4 * 60_000).unref();
 const browser = await startBrowser(process.env.SITE);
 after(browser.stop);
 
-async function open(save, scheme, width) {
+async function open(save, width) {
   const store = (it) => localStorage.setItem("whistled-across-town", it);
   const tab = await browser.openTab(store, JSON.stringify(save));
-  const screen = { width, height: width < 992 ? 3000 : 1300, deviceScaleFactor: 1, mobile: false };
+  const screen = { width, height: 2000, deviceScaleFactor: 1, mobile: false };
   await tab.send("Emulation.setDeviceMetricsOverride", screen);
+  return tab;
+}
+
+async function forceColors(tab, scheme) {
   await tab.send("Emulation.setEmulatedMedia", {
     features: [
       { name: "forced-colors", value: "active" },
@@ -26,7 +30,12 @@ async function open(save, scheme, width) {
       { name: "prefers-reduced-motion", value: "reduce" },
     ],
   });
-  return tab;
+  await tab.run(finishTransitions);
+}
+
+// Runs in the page.
+function finishTransitions() {
+  for (const it of document.getAnimations()) if (it instanceof CSSTransition) it.finish();
 }
 
 // Runs in the page.
@@ -36,7 +45,6 @@ async function press(...labels) {
     [...document.querySelectorAll("button")].find(isIt).click();
     for (let frames = 0; frames < 2; frames++) await new Promise(requestAnimationFrame);
   }
-  for (const it of document.getAnimations()) if (it instanceof CSSTransition) it.finish();
 }
 
 // Runs in the page. Returns where the parts of each row of the errands are.
@@ -94,7 +102,8 @@ const fifthMorning = {
 for (const scheme of ["light", "dark"]) {
   test(`the errands show in a ${scheme} high-contrast theme`, async () => {
     for (const width of [1280, 360]) {
-      const tab = await open(fifthMorning, scheme, width);
+      const tab = await open(fifthMorning, width);
+      await forceColors(tab, scheme);
       await tab.run(press, "Nudge", "Show me");
       const said = await tab.run(() => document.querySelector("#instruction").textContent);
       assert.equal(said, "Have Bruno leave at 7:01.");
@@ -103,3 +112,53 @@ for (const scheme of ["light", "dark"]) {
     }
   });
 }
+
+// Runs in the page, in its ordinary look. Notes each piece of text, and each shape that has no
+// words and is drawn by its background. Forced colors leave the drawings in SVG as they are, and a
+// disabled button is meant to be faint.
+function noteWhatShows() {
+  window.shown = [];
+  for (const element of document.querySelectorAll("main *:not(svg, svg *, .sr-only, button:disabled)")) {
+    if (!element.checkVisibility()) continue;
+    const { backgroundColor, backgroundImage } = getComputedStyle(element);
+    const isPainted = backgroundColor !== "rgba(0, 0, 0, 0)" || backgroundImage !== "none";
+    if (isPainted && element.textContent === "") shown.push([element.className, element, 2]);
+    for (const node of element.childNodes) {
+      if (!(node instanceof Text) || node.data.trim() === "") continue;
+      const range = new Range();
+      range.selectNode(node);
+      shown.push([node.data, range, 0]);
+    }
+  }
+}
+
+// Runs in the page. A shape's box takes in a little of what's around it.
+function measureWhatShowed() {
+  return shown.map(([name, thing, margin]) => {
+    const { x, y, width, height } = thing.getBoundingClientRect();
+    return { name, x: x - margin, y, width: width + 2 * margin, height };
+  });
+}
+
+const won = { plans: { lamb: { pip: { departure: 3 } } } };
+const scenes = [
+  [won, ["Hint", "Nudge", "Play the morning", "Skip to the end"]],
+  [fifthMorning, ["Nudge", "Show me", "Play the morning", "Skip to the end"]],
+  [{ last_opened: "morning", pins: { morning: ["wanda", "bruno"] } }, ["Hint", "Nudge"]],
+];
+
+test("all the words and shapes of the ordinary look show in a high-contrast theme", async () => {
+  const lost = new Set();
+  for (const [save, presses] of scenes) {
+    const tab = await open(save, 1280);
+    await tab.run(press, ...presses);
+    await tab.run(noteWhatShows);
+    for (const scheme of ["light", "dark"]) {
+      await forceColors(tab, scheme);
+      const [picture, boxes] = [await takePicture(tab), await tab.run(measureWhatShowed)];
+      assert.ok(boxes.length > 50);
+      for (const box of boxes) if (!(picture.contrast(box) >= enough)) lost.add(box.name);
+    }
+  }
+  assert.deepEqual([...lost], []);
+});
