@@ -129,6 +129,9 @@ The brief left the rest open.
     stop a morning that's playing, as any drag does. A stop that the keys put down off the street
     stays on the last street that it was over. Enter puts a held stop down as Space does, and
     otherwise adds or removes one.
+28. With forced colors, light or dark, the bars, their tracks and the clock's hand have edges in the
+    theme's colors. The chosen walker's name and a pressed pin are in its highlight, and a suggested
+    bar is dashed.
 
 ## What's proved
 

@@ -17,3 +17,7 @@
   border-radius: 7px;
   background: var(--highlight);
 }
+
+@media (forced-colors: active) {
+  .suggested-bar { inset-block: -0.25rem; border-color: CanvasText; background-clip: padding-box; }
+}

@@ -124,3 +124,22 @@ input::-moz-range-thumb {
   input { height: 2.2rem; }
   .job { display: none; }
 }
+
+/* A high-contrast theme drops backgrounds and shadows, so these get edges, and the theme's colors. */
+@media (forced-colors: active) {
+  .chosen { outline: 2px solid Highlight; outline-offset: -2px; }
+  .chosen .who, .pin[aria-pressed="true"] { forced-color-adjust: none; background: Highlight; color: HighlightText; }
+  .chosen .job { color: inherit; }
+
+  .track {
+    --rule: GrayText;
+    --inset: Canvas;
+    forced-color-adjust: none;
+    outline: 1px solid CanvasText;
+  }
+
+  .now { background: CanvasText; box-shadow: 0 0 0 1px Canvas; opacity: 1; }
+  input:focus-visible { outline-color: Highlight; }
+  input::-webkit-slider-thumb { box-sizing: border-box; border: 2px solid CanvasText; }
+  input::-moz-range-thumb { box-sizing: border-box; border: 2px solid CanvasText; }
+}
