@@ -102,3 +102,32 @@ pub fn take_nudge(tab: BrowserTab) -> List<Text> {
 }
 
 pub fn is_nudged(tab: BrowserTab) -> Bool { tab.is_visible("Nudged") }
+
+// All that a player could lose to a stray touch.
+pub fn belongings(tab: BrowserTab) -> List<Text> {
+  tab.texts(css(".times, .nudge p, .clock-bar .primary"))
+    + [chosen(tab), "{tab.is_disabled("Undo")}", tab.stored(:local, "whistled-across-town") else ""]
+}
+
+pub type Pointer = mouse | finger
+
+pub fn Pointer.open(self, number: Int) -> BrowserTab {
+  if self == :mouse { open_morning(number) } else { open_on_phone(number) }
+}
+
+pub fn Pointer.press(self, tab: BrowserTab, target: Str, x: F64, y: F64) {
+  if self == :finger {
+    tab.finger_down(target, x, y)
+  } else {
+    tab.point_at(target, x, y)
+    tab.pointer_down()
+  }
+}
+
+pub fn Pointer.move(self, tab: BrowserTab, target: Str, x: F64, y: F64) {
+  if self == :finger { tab.finger_move(target, x, y) } else { tab.point_at(target, x, y) }
+}
+
+pub fn Pointer.lift(self, tab: BrowserTab) {
+  if self == :finger { tab.finger_up() } else { tab.pointer_up() }
+}

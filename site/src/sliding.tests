@@ -2,8 +2,8 @@
 import random
 import test_tabs { BrowserTab, css }
 import ./player {
-  Silent, choose, chosen, nudge_in, open_morning, open_on_phone, scroll_until, show_nudge, times,
-  toggle_pin, track,
+  Pointer, Silent, belongings, choose, chosen, nudge_in, open_morning, open_on_phone, scroll_until,
+  show_nudge, times, toggle_pin, track,
 }
 import ./rules/person { Person }
 import ./sound/speaker { Speaker }
@@ -33,12 +33,6 @@ test "a swipe up from a bar or its track scrolls the page, and leaves the walk a
   expect times(open_morning(1), :pip) == "7:03 to 7:13"
   tab.click("Undo")
   expect times(tab, :pip) == "7:00 to 7:10" and tab.is_disabled("Undo")
-}
-
-// All that a player could lose to a stray touch.
-fn belongings(tab: BrowserTab) -> List<Text> {
-  tab.texts(css(".times, .nudge p, .clock-bar .primary"))
-    + [chosen(tab), "{tab.is_disabled("Undo")}", tab.stored(:local, "whistled-across-town") else ""]
 }
 
 test "no swipe that scrolls changes anything, wherever it starts and however it wobbles or slants" {
@@ -71,38 +65,11 @@ test "no swipe that scrolls changes anything, wherever it starts and however it 
   }
 }
 
-type Pointer = mouse | finger
-
-fn Pointer.open(self, number: Int) -> BrowserTab {
-  if self == :mouse { open_morning(number) } else { open_on_phone(number) }
-}
-
-fn Pointer.press(self, tab: BrowserTab, person: Person, x: F64) {
-  if self == :finger {
-    tab.finger_down(track(person), x, 12.0)
-  } else {
-    tab.point_at(track(person), x, 12.0)
-    tab.pointer_down()
-  }
-}
-
-fn Pointer.move(self, tab: BrowserTab, person: Person, x: F64) {
-  if self == :finger {
-    tab.finger_move(track(person), x, 12.0)
-  } else {
-    tab.point_at(track(person), x, 12.0)
-  }
-}
-
-fn Pointer.lift(self, tab: BrowserTab) {
-  if self == :finger { tab.finger_up() } else { tab.pointer_up() }
-}
-
 // Presses Pip's track over the first of these minutes, goes over the rest, and lets go.
-fn Pointer.stroke(self, tab: BrowserTab, minutes: [Int]) {
-  @press(tab, :pip, over(tab, minutes[0]))
-  for minute in minutes[1..] { @move(tab, :pip, over(tab, minute)) }
-  @lift(tab)
+fn stroke(tab: BrowserTab, pointer: Pointer, minutes: [Int]) {
+  pointer.press(tab, track(:pip), over(tab, minutes[0]), 12.0)
+  for minute in minutes[1..] { pointer.move(tab, track(:pip), over(tab, minute), 12.0) }
+  pointer.lift(tab)
 }
 
 test "a bar moves as far as the pointer, wherever it's held, as one step to undo" {
@@ -114,7 +81,7 @@ test "a bar moves as far as the pointer, wherever it's held, as one step to undo
     (4, 5, "7:04 to 7:14"),
     (4, 15, "7:05 to 7:15"),
   ] {
-    pointer.stroke(tab, [from, to])
+    stroke(tab, pointer, [from, to])
     expect times(tab, :pip) == expected
     tab.click("Undo")
     expect times(tab, :pip) == "7:03 to 7:13"
@@ -128,26 +95,26 @@ test "a click on a bar only chooses its walker, and one on the empty track moves
   for control in ["Nudge", "Play the morning"] { tab.press_in(control, "enter") }
   for minute in [4, 12] {
     choose(tab, :bruno)
-    pointer.stroke(tab, [minute])
+    stroke(tab, pointer, [minute])
     expect chosen(tab) == "Pip" and times(tab, :pip) == "7:03 to 7:13"
     expect tab.is_visible("Pause") and nudge_in(tab).size == 1
   }
 
-  pointer.stroke(tab, [15])
+  stroke(tab, pointer, [15])
   expect times(tab, :pip) == "7:05 to 7:15"
   toggle_pin(tab, :pip)
-  pointer.stroke(tab, [10, 7])
+  stroke(tab, pointer, [10, 7])
   choose(tab, :bruno)
-  pointer.stroke(tab, [0])
+  stroke(tab, pointer, [0])
   expect chosen(tab) == "Pip" and times(tab, :pip) == "7:05 to 7:15"
 }
 
 test "the keys go on from a bar that's been clicked or dragged" {
   tab = open_morning(1)
-  Pointer.mouse.stroke(tab, [5])
+  stroke(tab, :mouse, [5])
   tab.press("right")
   expect times(tab, :pip) == "7:01 to 7:11"
-  Pointer.mouse.stroke(tab, [6, 8])
+  stroke(tab, :mouse, [6, 8])
   tab.press("right")
   expect times(tab, :pip) == "7:04 to 7:14"
 }
@@ -168,12 +135,12 @@ test "wherever a bar is held and wherever it's taken, it's as far on as the poin
   for _ in 0..8 {
     before = departure(tab, person)
     start = (F64(before) + 0.1 + dice.float() * (F64(duration) + 0.8)) * minute_width
-    pointer.press(tab, person, start)
+    pointer.press(tab, track(person), start, 12.0)
     var expected = before, is_sliding = pointer == :mouse
     for _ in 0..=dice.below(3) {
       reach = [1.0, 6.0][dice.below(2)] * minute_width
       x = (start + (2.0 * dice.float() - 1.0) * reach).clamp(0.0, width)
-      pointer.move(tab, person, x)
+      pointer.move(tab, track(person), x, 12.0)
       wanted = F64(before) + (x - start) / minute_width
       expected = wanted.round().to_int_clamped(0, minutes - 1 - duration)
       if (x - start).abs() > 15.0 { is_sliding = true }
@@ -191,12 +158,12 @@ test "wherever a bar is held and wherever it's taken, it's as far on as the poin
 
 test "a held bar never moves against the pointer, even after something else has moved it" {
   tab = open_morning(1)
-  Pointer.mouse.stroke(tab, [5])
-  Pointer.mouse.press(tab, :pip, over(tab, 5))
-  Pointer.mouse.move(tab, :pip, over(tab, 9))
+  stroke(tab, :mouse, [5])
+  Pointer.mouse.press(tab, track(:pip), over(tab, 5), 12.0)
+  Pointer.mouse.move(tab, track(:pip), over(tab, 9), 12.0)
   expect departure(tab, :pip) == 4
   open_morning(1).type("Pip leaves at", "1")
   expect departure(tab, :pip) == 1
-  Pointer.mouse.move(tab, :pip, over(tab, 8))
+  Pointer.mouse.move(tab, track(:pip), over(tab, 8), 12.0)
   expect departure(tab, :pip) == 0
 }

@@ -1,0 +1,52 @@
+import test_tabs { BrowserTab, css, wait }
+import ./player { Pointer, Silent, chosen, scroll_until, times }
+import ./sound/speaker { Speaker }
+
+with test_tabs, Speaker = Silent {}
+
+data Place { x: F64, y: F64 }
+
+// Where the target's middle is on the screen.
+fn middle(tab: BrowserTab, target: Str) -> Place {
+  box = tab.bounding_box(target)
+  Place { x: box.x + box.width / 2.0, y: box.y + box.height / 2.0 }
+}
+
+// Taps or clicks whatever is at this place on the screen.
+fn press_at(tab: BrowserTab, pointer: Pointer, place: Place) {
+  pointer.press(tab, css("html"), place.x, place.y - tab.bounding_box(css("html")).y)
+  pointer.lift(tab)
+}
+
+fn open_narrow(pointer: Pointer, number: Int) -> BrowserTab {
+  tab = pointer.open(number)
+  tab.resize(360, 740)
+  tab
+}
+
+// Returns where Show me was.
+fn press_show_me_at_foot(tab: BrowserTab, pointer: Pointer) -> Place {
+  scroll_until(tab, "Nudge", 740.0 - tab.bounding_box("Nudge").height)
+  press_at(tab, pointer, middle(tab, "Nudge"))
+  wait(1s)
+  place = middle(tab, "Show me")
+  press_at(tab, pointer, place)
+  place
+}
+
+test "a double press of Show me shows the suggestion, and changes no walk" {
+  pointer = each(Pointer.all)
+  tab = open_narrow(pointer, 5)
+  place = press_show_me_at_foot(tab, pointer)
+  wait(200ms)
+  press_at(tab, pointer, place)
+  expect times(tab, :bruno) == "7:00 to 7:05" and tab.is_disabled("Undo")
+  expect tab.is_visible("Have Wanda leave at 7:00, with one stop, where it’s marked.")
+  for box in tab.bounding_boxes(css("#town, #instruction")) {
+    expect 0.0 <= box.y and box.y + box.height <= 740.0
+  }
+
+  wait(1s)
+  press_at(tab, pointer, middle(tab, "Use it"))
+  expect chosen(tab) == "Wanda" and tab.count(css(".stop")) == 1
+}
