@@ -1,5 +1,7 @@
 import test_tabs { BrowserTab, css, wait }
-import ./player { Pointer, Silent, chosen, scroll_until, times }
+import ./player {
+  Pointer, Silent, belongings, chosen, scroll_until, show_nudge, skip_through, times,
+}
 import ./sound/speaker { Speaker }
 
 with test_tabs, Speaker = Silent {}
@@ -49,4 +51,42 @@ test "a double press of Show me shows the suggestion, and changes no walk" {
   wait(1s)
   press_at(tab, pointer, middle(tab, "Use it"))
   expect chosen(tab) == "Wanda" and tab.count(css(".stop")) == 1
+}
+
+// In the first morning, this brings up the button, with a shown nudge or a win for it to take away.
+fn lead_up_to(tab: BrowserTab, button: Str) {
+  tab.type("Bruno leaves at", "1")
+  match button {
+    "Nudge" => {}
+    "Show me" => tab.click("Nudge")
+    "Next morning" => {
+      for (name, minute) in [("Bruno", "0"), ("Pip", "3")] { tab.type("{name} leaves at", minute) }
+      skip_through(tab)
+    }
+    else => show_nudge(tab)
+  }
+
+  wait(1s)
+}
+
+test "whichever button moves the page, and whatever that brings up, a second press does nothing" {
+  set_time_limit(3m)
+  button = each("Nudge", "Show me", "Use it", "Next morning", "Start over", "Pin Pip’s walk")
+  (pointer, width, height, top) = each(
+    (Pointer.finger, 740, 360, 150.0),
+    (Pointer.finger, 360, 740, 700.0),
+    (Pointer.mouse, 900, 600, 300.0),
+  )
+
+  tab = pointer.open(1)
+  tab.resize(width, height)
+  lead_up_to(tab, button)
+  scroll_until(tab, button, top)
+  place = middle(tab, button)
+  press_at(tab, pointer, place)
+  wait(450ms)
+  (kept, words) = (belongings(tab), tab.texts(css(".board")))
+  if tab.is_visible(button) and (middle(tab, button).y - place.y).abs() < 10.0 { return }
+  press_at(tab, pointer, Place { x: place.x - 3.0, y: place.y + 3.0 })
+  expect belongings(tab) == kept and tab.texts(css(".board")) == words
 }

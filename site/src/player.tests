@@ -1,5 +1,5 @@
 // What the page tests share: a speaker to listen in on, and the steps of playing the game.
-import test_tabs { BrowserTab, becomes_true, css, open_blank_tab, open_tab }
+import test_tabs { BrowserTab, becomes_true, css, open_blank_tab, open_tab, role }
 import ./rules/person { Person }
 import ./rules/solutions { Move }
 import ./sound/score { Tone }
@@ -106,7 +106,7 @@ pub fn is_nudged(tab: BrowserTab) -> Bool { tab.is_visible("Nudged") }
 // All that a player could lose to a stray touch.
 pub fn belongings(tab: BrowserTab) -> List<Text> {
   tab.texts(css(".times, .nudge p, .clock-bar .primary"))
-    + [chosen(tab), "{tab.is_disabled("Undo")}", tab.stored(:local, "whistled-across-town") else ""]
+    + [chosen(tab), "{tab.is_disabled(role(:button, "Undo"))}", tab.stored(:local, "whistled-across-town") else ""]
 }
 
 pub type Pointer = mouse | finger
