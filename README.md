@@ -132,6 +132,10 @@ The brief left the rest open.
 28. With forced colors, light or dark, the bars, their tracks and the clock's hand have edges in the
     theme's colors. The chosen walker's name and a pressed pin are in its highlight, and a suggested
     bar is dashed.
+29. When a button moves the page, a second tap or click in the same place on the screen, within half
+    a second, does nothing. The same place is within 24 pixels. That goes for any button that's no
+    longer under the pointer, whether the page scrolled, shifted or took the button away. Quick
+    presses on a button that's still there all count, as do later taps, taps elsewhere and the keys.
 
 ## What's proved
 

@@ -3,6 +3,7 @@ import widgets/tabs
 import widgets/toasts
 import widgets/tooltips
 import ./commands
+import ./double_press
 import ./morning
 import ./progress
 import ./sound/speaker { Speaker }

@@ -90,3 +90,52 @@ test "whichever button moves the page, and whatever that brings up, a second pre
   press_at(tab, pointer, Place { x: place.x - 3.0, y: place.y + 3.0 })
   expect belongings(tab) == kept and tab.texts(css(".board")) == words
 }
+
+test "a second press of Show me does nothing at any height, even over the map or the clock" {
+  set_time_limit(3m)
+  (pointer, width, height) = each((Pointer.finger, 360, 560), (Pointer.mouse, 900, 600))
+  tab = pointer.open(3)
+  tab.resize(width, height)
+  show_nudge(tab)
+  before = belongings(tab) + tab.texts(css("[role=timer]"))
+  for top in 150..height - 30 by 28 {
+    wait(1s)
+    scroll_until(tab, "Show me", F64(top))
+    place = middle(tab, "Show me")
+    for _ in 0..2 { press_at(tab, pointer, place) }
+    expect belongings(tab) + tab.texts(css("[role=timer]")) == before
+  }
+}
+
+test "after the page has moved, a press that's later or elsewhere counts, and so do the keys" {
+  tab = open_narrow(:finger, 5)
+  place = press_show_me_at_foot(tab, :finger)
+  match each("later", "elsewhere", "keys") {
+    "later" => {
+      wait(510ms)
+      press_at(tab, :finger, place)
+      expect times(tab, :bruno) == "7:08 to 7:13"
+    }
+    "elsewhere" => {
+      press_at(tab, :finger, Place { ..place, x: place.x - 60.0 })
+      expect times(tab, :bruno) == "7:06 to 7:11"
+    }
+    else => {
+      press_at(tab, :finger, place)
+      for key in ["tab", "enter"] { tab.press(key) }
+      expect chosen(tab) == "Wanda" and tab.count(css(".stop")) == 1
+    }
+  }
+}
+
+test "quick presses of a button that stays put all count, and so does one on its neighbor" {
+  pointer = each(Pointer.all)
+  tab = open_narrow(pointer, 1)
+  for minute in ["1", "2", "3"] { tab.type("Pip leaves at", minute) }
+  scroll_until(tab, "Undo", 300.0)
+  (undo, redo) = (middle(tab, "Undo"), middle(tab, "Redo"))
+  for _ in 0..3 { press_at(tab, pointer, Place { ..undo, x: undo.x + 8.0 }) }
+  expect times(tab, :pip) == "7:00 to 7:10"
+  press_at(tab, pointer, Place { ..redo, x: redo.x - 8.0 })
+  expect times(tab, :pip) == "7:01 to 7:11"
+}

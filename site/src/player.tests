@@ -105,8 +105,11 @@ pub fn is_nudged(tab: BrowserTab) -> Bool { tab.is_visible("Nudged") }
 
 // All that a player could lose to a stray touch.
 pub fn belongings(tab: BrowserTab) -> List<Text> {
-  tab.texts(css(".times, .nudge p, .clock-bar .primary"))
-    + [chosen(tab), "{tab.is_disabled(role(:button, "Undo"))}", tab.stored(:local, "whistled-across-town") else ""]
+  tab.texts(css(".times, .nudge p, .clock-bar .primary")) + [
+    chosen(tab),
+    "{tab.is_disabled(role(:button, "Undo"))}",
+    tab.stored(:local, "whistled-across-town") else "",
+  ]
 }
 
 pub type Pointer = mouse | finger
