@@ -167,3 +167,15 @@ test "a held bar never moves against the pointer, even after something else has 
   Pointer.mouse.move(tab, track(:pip), over(tab, 8), 12.0)
   expect departure(tab, :pip) == 0
 }
+
+test "turning the wheel moves no bar, even one that's held" {
+  tab = open_morning(1)
+  tab.resize(360, 740)
+  tab.type("Pip leaves at", "3")
+  scroll_until(tab, track(:pip), 600.0)
+  Pointer.mouse.press(tab, track(:pip), over(tab, 12), 12.0)
+  scroll_until(tab, track(:pip), 500.0)
+  expect tab.bounding_box(track(:pip)).y < 550.0
+  tab.pointer_up()
+  expect times(tab, :pip) == "7:03 to 7:13"
+}
