@@ -16,7 +16,7 @@ The page synthesizes all of its sound.
 
 The browser keeps your plans and pins, and which mornings are solved or nudged. Tabs share them, and
 when one changes a morning's plans or pins, or starts it over, another that has it open follows, and
-forgets its steps to undo.
+forgets its steps to undo. Opening another morning forgets the steps to undo too.
 
 It's written in Stet, whose pages are experimental, and has only been tried in Chromium.
 
@@ -58,7 +58,8 @@ The brief left the rest open.
     Coco count in steps of the C major scale, and Flora keeps the first note.
 11. On any screen from 320 pixels up, a minute on a bar is at least 12 pixels wide, the same minute
     lines up on all of the bars, and the page doesn't scroll sideways. On a phone, which is anything
-    under 544 pixels, each bar has a row to itself, under the name.
+    under 544 pixels, each bar has a row to itself, under the name. This rule is for the usual text
+    size, and a width that leaves out any scroll bar.
 12. A morning is marked solved only by winning it, and stays solved. But if a save is edited by hand
     so that a field has the wrong type, the game starts afresh.
 13. Coco and Viola have rows in the errands too, with the walkers' mark for when and from whom they
@@ -72,7 +73,7 @@ The brief left the rest open.
     two new stops on one walk. A win by any line counts.
 15. A nudge says the first of these that's true: the plans win, one change can win, changes to two
     walkers can win, or there's a way to go yet, unless a pin is in the way (rule 24). The same
-    plans and pins always get the same nudge, within three seconds.
+    plans and pins always get the same nudge, within three seconds on an ordinary computer.
     - For one walk or two, it picks from every change that's part of such a win. It prefers keeping
       the stops, then no stops, then one stop. Next it prefers the walker who's higher in the
       errands, then the departure nearest their present one, the earlier of two, then the topmost
@@ -101,8 +102,9 @@ The brief left the rest open.
     even in a tab that hasn't yet heard of the pin. Coco and Viola can't be pinned.
 21. **Pinning or unpinning changes no walk, no tune and no mark.** It's one step to undo, and takes
     away a nudge. It doesn't make the morning nudged or disturb one that's playing, and nor does
-    undoing it, redoing it, or doing it in another tab. A bar that another finger holds is kept
-    where it has got to, and a stop that's held is put back.
+    undoing it, redoing it, or doing it in another tab, even after a bar has been slid away and
+    back. A bar that another finger holds is kept where it has got to, and a stop that's held is put
+    back.
 22. Each morning has its own pins. Older saves open with none.
 23. "Start over" removes the pins along with the plans, and undoing it brings both back.
 24. A nudge never changes a pinned walk, or unpins one. The ticket left open what it does when no
@@ -118,7 +120,8 @@ The brief left the rest open.
 25. **Scrolling the page never changes a walk.** A swipe that scrolls, from a bar or its track,
     chooses nobody, leaves no step to undo, and disturbs neither a nudge nor a morning that's
     playing. So a finger does nothing there until it lifts, or has gone over 15 pixels sideways, and
-    more sideways than up or down. From then on it can't scroll.
+    more sideways than up or down. From then on it can't scroll. On the map, one finger drags a stop
+    and doesn't scroll, and a stop that the mouse is dragging stays under it if the wheel is turned.
 26. **A held bar follows the pointer, and never moves against it.** Wherever it's held, it moves as
     far as the pointer has, to the nearest minute that fits, and a slide is one step to undo. If a
     key, Undo or another tab moves it meanwhile, it goes on from there. A click or tap on the bar
@@ -143,7 +146,7 @@ These hold for any map and any plans. Three gaps apply to all of them:
 
 - It isn't proved that the code always finishes, or never panics.
 - The proofs are about the game's rules. That the page gives them the right morning, plans and pins,
-  and shows and keeps their answers, is only tested. So is all that the pointer and the keys do.
+  and shows and keeps their answers, is only tested. So is what the pointer and the keys ask for.
 - The proofs about saving cover each change that the page makes to a save that it can read. Getting
   that into the browser's storage and back is only tested. A damaged save loses everything, marks
   included, and if two tabs save within a few milliseconds, one's change may be lost.
@@ -193,6 +196,11 @@ What's proved is this:
 - **Adding, moving or removing a stop** (`Grip`). It asks for a plan with the same departure and the
   same other stops, in their order. That a street can take a stop, and where that stop comes among
   the others, are only tested.
+- **Sliding a bar** (`Slide` and `Bar.pressed_at`). A held bar goes as far as the pointer has, to
+  the nearest minute that fits, for as long as nothing else moves it. Even then it never moves
+  against the pointer, or while the pointer rests. A press on the bar leaves it, and one on the
+  empty track brings its middle as near as fits. Which of those a press is on, turning pixels into
+  minutes, and telling a slide from a scroll are only tested.
 - **The tree's branches** (`Family.pupils`). Under each person are all who learned from them, and
   nobody else. Their order, and that each is there once, are only tested.
 - **Where it went astray** (diagnosis.stet and relay.stet). The game knows every line of people
@@ -216,16 +224,20 @@ A map doesn't build unless it has Bruno and Viola, and a shop for everyone but V
   compared with a model that tries every change and every pair. So are those from 28 starts with
   pins. test/nudge_speed.mjs times those of morning 9 in Chromium. The slowest of 80 random plans
   took 0.4 seconds, and 2.6 with the processor slowed six times. One pin can mean a second search,
-  and the slowest of 60 such plans took 0.6 seconds, and 3.5 when slowed, so a slow phone may miss
-  rule 15's three seconds there. The page waits meanwhile, and dragging does no search.
+  and the slowest of 60 such plans took 0.6 seconds, and 3.5 when slowed, so a slow phone may take
+  over three seconds there. The page waits meanwhile, and dragging does no search.
 - That every errand can be run in time, that every morning can be won with the page's own controls,
   by the line that its hint gives, and that none is won to begin with.
 - That winning plans which a player has already saved still win (site/src/golden).
 - The page: the times, walks, tunes and verdicts that it shows, placing and dragging stops, pausing,
   undo, nudges, pins, saving, and fitting a phone. Two tabs or two fingers keep each other's
-  changes, and the keys make the same plans as the pointer. After each event of each page test, the
-  plans and pins have to be the open morning's saved ones, apart from a drag of an unpinned walk
-  that's under way, and the tune that's narrated has to be one that they lead to.
+  changes, and the keys make the same plans as the pointer, apart from rule 27. After each event of
+  each page test, the plans and pins have to be the open morning's saved ones, apart from a drag of
+  an unpinned walk that's under way, and the tune that's narrated has to be one that they lead to.
+- Rules 25 to 29: drawn swipes and drags, every way of carrying a stop by up to two arrow keys, and
+  a second press after each of six buttons that move the page. test/forced_colors.mjs measures the
+  contrast of the page's words and shapes in pictures of both high-contrast themes. Touch and those
+  themes are emulated, and nobody has tried a real phone.
 - The bars' sizes and places (rule 11), for every morning at twelve widths from 320 to 1920 pixels.
 - The sound. test/sound.mjs presses the built page's buttons in Chromium, and measures what comes
   out. All ten voices sound the notes that the tree shows, beat by beat, within 30 cents for a
