@@ -2,8 +2,8 @@
 import random
 import test_tabs { BrowserTab, css }
 import ./player {
-  Pointer, Silent, belongings, choose, chosen, nudge_in, open_morning, open_on_phone, scroll_until,
-  show_nudge, times, toggle_pin, track,
+  Pointer, Silent, belongings, choose, chosen, nudge_in, open_morning, open_on_phone, point,
+  scroll_until, show_nudge, times, toggle_pin, track,
 }
 import ./rules/person { Person }
 import ./sound/speaker { Speaker }
@@ -178,4 +178,40 @@ test "turning the wheel moves no bar, even one that's held" {
   expect tab.bounding_box(track(:pip)).y < 550.0
   tab.pointer_up()
   expect times(tab, :pip) == "7:03 to 7:13"
+}
+
+test "a drag from the empty track brings the bar there and takes it on, as one step to undo" {
+  pointer = each(Pointer.all)
+  tab = pointer.open(1)
+  pointer.press(tab, track(:bruno), over(tab, 11), 12.0)
+  pointer.move(tab, track(:bruno), over(tab, 8), 12.0)
+  pointer.lift(tab)
+  expect times(tab, :bruno) == "7:05 to 7:11"
+  tab.click("Undo")
+  expect times(tab, :bruno) == "7:00 to 7:06" and tab.is_disabled("Undo")
+}
+
+test "a held bar goes on from where Undo has put it, as a new step" {
+  tab = open_morning(1)
+  stroke(tab, :mouse, [5, 8])
+  Pointer.mouse.press(tab, track(:pip), over(tab, 8), 12.0)
+  Pointer.mouse.move(tab, track(:pip), over(tab, 10), 12.0)
+  expect times(tab, :pip) == "7:05 to 7:15"
+  tab.press("ctrl+z")
+  expect times(tab, :pip) == "7:00 to 7:10"
+  Pointer.mouse.move(tab, track(:pip), over(tab, 11), 12.0)
+  tab.pointer_up()
+  expect times(tab, :pip) == "7:01 to 7:11" and tab.is_disabled("Redo")
+  tab.click("Undo")
+  expect times(tab, :pip) == "7:00 to 7:10" and tab.is_disabled("Undo")
+}
+
+test "the right mouse button does nothing on a track or a street" {
+  tab = open_morning(1)
+  tab.point_at(track(:pip), over(tab, 15), 12.0)
+  tab.right_click(track(:pip))
+  point(tab, 7, 3)
+  tab.right_click(css("#town"))
+  expect tab.texts(css(".times")) == ["7:00 to 7:06", "7:00 to 7:10"]
+  expect chosen(tab) == "Bruno" and tab.is_disabled("Undo")
 }

@@ -1,7 +1,9 @@
 // In the first morning, Bruno walks from (1, 1) to (5, 3), which takes six of the 15 minutes.
 import random
 import test_tabs { BrowserTab, css, open_blank_tab, open_tab }
-import ./player { Silent, arrange, choose, click_tile, nudge_in, open_morning, point, times }
+import ./player {
+  Silent, arrange, choose, click_tile, is_nudged, nudge_in, open_morning, point, show_nudge, times,
+}
 import ./rules/puzzles
 import ./rules/solutions
 import ./rules/town { Spot }
@@ -108,6 +110,28 @@ test "an interrupted touch, or a second finger, abandons a drag" {
   }
 
   expect flags(tab) == 0
+}
+
+test "another tab's change of plans abandons a drag" {
+  (other, tab) = (open_morning(1), open_morning(1))
+  start_drag(tab, [(6, 3), (7, 3)])
+  expect times(tab, :bruno) == "7:00 to 7:10"
+  other.type("Pip leaves at", "3")
+  expect times(tab, :bruno) == "7:00 to 7:06" and times(tab, :pip) == "7:03 to 7:13"
+  point(tab, 8, 3)
+  tab.pointer_up()
+  expect flags(tab) == 0 and tab.is_disabled("Undo")
+}
+
+test "a drag goes on through another tab's Show me" {
+  (other, tab) = (open_morning(1), open_morning(1))
+  start_drag(tab, [(6, 3), (7, 3)])
+  show_nudge(other)
+  expect is_nudged(tab) and has_only_flag_at(tab, 7, 3)
+  point(tab, 8, 3)
+  tab.pointer_up()
+  expect has_only_flag_at(tab, 8, 3) and times(tab, :bruno) == "7:00 to 7:12"
+  expect tab.is_enabled("Undo")
 }
 
 test "clicking someone, their home or their errand chooses them" {

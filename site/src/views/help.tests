@@ -14,6 +14,15 @@ test "hints come one person at a time, and start over for another morning" {
   expect tab.texts(css(".hint")) == ["Hint Nudge"] and tab.is_enabled("Hint")
 }
 
+test "the three steps are in the errands of the first two mornings only" {
+  tab = open_morning(1)
+  steps: List<Text> = ["Plan.", "Meet.", "Listen."]
+  for (number, expected) in [(1, steps), (2, steps), (3, [])] {
+    tab.click("Morning {number}")
+    expect tab.texts(css(".timetable .primer strong")) == expected
+  }
+}
+
 test "the rules open and close" {
   tab = open_morning(1)
   tab.click("How to play")
