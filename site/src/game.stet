@@ -19,7 +19,8 @@ pub var puzzle_index = progress.last_opened_index()
 var settled = progress.load(puzzles.all[@puzzle_index])
 var history = undo.History<Attempt>.new(max_steps: 200)
 
-// What the plans will be if the drags that are under way are finished.
+// What the plans will be if the drag that's under way is kept. It's the stop's while one is held,
+// and otherwise the bars', since taking hold of either ends the other's drag.
 var draft: Schedule? = none
 
 // The person whose walk the map changes.
@@ -52,8 +53,7 @@ tested claim @settled.keeps_pinned_walks(@settled.with_plans(@schedule))
 
 pub fn open(index: Int) {
   if index == @puzzle_index { return }
-  abandon_drag()
-  nudging.dismiss()
+  leave_plans()
   @history.clear()
   morning.wind_to(0)
   @puzzle_index = index
@@ -68,14 +68,9 @@ pub fn select(person: Person) { @selected = person }
 pub fn try_departure(person: Person, departure: Int) {
   // A finger may still be on the bar that it held before the pin.
   if @pins.has(person) { return }
-  steering.put_back()
+  end_drag(:stop_put_back)
   select(person)
   try_out(person, Plan { ..@selected_entry.plan, departure })
-}
-
-// If a stop has been picked up since, the slide is kept already, and the draft is that stop's.
-pub fn finish_slide() {
-  if not steering.is_holding_stop { settle() }
 }
 
 // Shows a plan without keeping it yet. Fails with the Refusal if it can't be walked.
@@ -88,21 +83,46 @@ pub fn try_out(person: Person, plan: Plan) {
   morning.interrupt()
 }
 
-// Keeps the draft, as one step to undo.
-pub fn settle() {
+type Fate = goes_on | kept | abandoned
+
+// What becomes of an unfinished drag, of the bars or of a stop, on each occasion that can end one.
+pub table Occasion | bars: Fate | stop: Fate {
+  bar_released     | :kept      | :goes_on
+  map_pressed      | :kept      | :kept
+  map_released     | :kept      | :kept
+  stop_put_back    | :goes_on   | :abandoned
+  pin_or_nudge     | :kept      | :abandoned
+  plans_replaced   | :abandoned | :abandoned
+}
+
+pub fn end_drag(occasion: Occasion) {
+  fate = if steering.is_holding_stop { occasion.stop } else { occasion.bars }
+  match fate {
+    :goes_on => {}
+    :kept => keep_draft_as_step()
+    :abandoned => {
+      steering.forget_held_stop()
+      discard_draft()
+    }
+  }
+}
+
+fn keep_draft_as_step() {
   changed = @draft.take() else return
   if changed == @settled.plans { return }
   @history.record(@settled)
   keep(@settled.with_plans(changed))
 }
 
-pub fn drop_draft() {
+fn discard_draft() {
   if @draft.take() is some(dropped) and dropped != @settled.plans { morning.interrupt() }
 }
 
-fn abandon_drag() {
-  steering.cancel()
-  drop_draft()
+// Nothing that was under way carries over to other plans.
+fn leave_plans() {
+  end_drag(:plans_replaced)
+  steering.hide_cursor()
+  nudging.dismiss()
 }
 
 pub fn start_over() {
@@ -111,9 +131,7 @@ pub fn start_over() {
 }
 
 pub fn toggle_pin(person: Person) {
-  // Another finger may be in the middle of a drag.
-  steering.put_back()
-  settle()
+  end_drag(:pin_or_nudge)
   @history.record(@settled)
   switch_to(@settled.with_pin_toggled(person))
 }
@@ -137,8 +155,7 @@ pub fn redo_change() {
 }
 
 fn switch_to(next: Attempt) {
-  abandon_drag()
-  nudging.dismiss()
+  leave_plans()
   if not @settled.differs_only_in_pins(next) { morning.interrupt() }
   keep(next)
 }
@@ -158,8 +175,7 @@ pub fn catch_up() {
     return
   }
 
-  abandon_drag()
-  nudging.dismiss()
+  leave_plans()
   if not are_plans_kept { morning.interrupt() }
   @history.clear()
   @settled = saved

@@ -6,7 +6,6 @@ import ./rules/family { Member }
 import ./rules/person { Person }
 import ./rules/town
 import ./rules/tune { Tune }
-import ./steering
 
 const ms_per_minute = 420.0
 
@@ -33,7 +32,7 @@ pub fn play_or_pause() {
   }
 
   // A stop that's still held isn't saved, so a win that relied on it could be lost.
-  steering.put_back()
+  game.end_drag(:stop_put_back)
   jukebox.stop()
   if @phase == :planning { wind_to(0) }
   @phase = :playing

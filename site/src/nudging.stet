@@ -5,7 +5,6 @@ import ./rules/nudge { Nudge }
 import ./rules/pins { Pins }
 import ./rules/schedule { Schedule }
 import ./rules/solutions { scheduled, solutions }
-import ./steering
 
 data Offer { plans: Schedule, pins: Pins, nudge: Nudge, is_shown: Bool = false }
 
@@ -25,9 +24,7 @@ tested claim if @offer is some(it) { it.plans == game.schedule and it.pins == ga
 tested claim if @suggestion is not none { game.is_nudged }
 
 pub fn ask() {
-  // Another finger may be in the middle of a drag, whose plans could still be abandoned.
-  steering.put_back()
-  game.settle()
+  game.end_drag(:pin_or_nudge)
   if @offer is not none { return }
   solution = scheduled(game.puzzle_index, solutions[game.puzzle_index])
   @offer = Offer {

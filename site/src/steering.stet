@@ -23,12 +23,11 @@ fn is_held_by_other(hand: Hand) -> Bool { @drag is some(held) and held.hand != h
 pub fn press(hand: Hand, spot: Spot) {
   // A second finger means a pinch, and not a change to the walk.
   if is_held_by_other(hand) {
-    cancel()
+    escape()
     return
   }
 
-  // Another finger may be on a bar, whose slide mustn't be abandoned along with this drag.
-  game.settle()
+  game.end_drag(:map_pressed)
   @cursor = spot
   grip = Grip.at(game.schedule, game.selected, spot) else {
     select_owner(spot)
@@ -63,22 +62,22 @@ pub fn release(hand: Hand) {
 
   // A pointer that hasn't moved has clicked, but the keys only put a stop down.
   is_click = not held.has_moved and (held.grip.is_new or hand != :keys)
-  if is_click { click(held.grip) } else { game.settle() }
+  if is_click { click(held.grip) } else { game.end_drag(:map_released) }
   if held.refusal is some(refusal) { explain(refusal, held.grip.person.title) }
 }
 
-pub fn cancel() {
-  @cursor = none
-  put_back()
+// Puts back any stop that's held, and leaves the map.
+pub fn escape() {
+  game.end_drag(:stop_put_back)
+  hide_cursor()
 }
 
-// Abandons the drag of a stop, if there is one.
-pub fn put_back() {
-  if @drag.take() is not none { game.drop_draft() }
-}
+pub fn forget_held_stop() { @drag = none }
+
+pub fn hide_cursor() { @cursor = none }
 
 pub fn leave() {
-  if not @is_held_by_keys { @cursor = none }
+  if not @is_held_by_keys { hide_cursor() }
 }
 
 pub fn nudge_cursor(right: Int, down: Int) {
@@ -103,7 +102,7 @@ fn click(grip: Grip) {
     return
   }
 
-  game.settle()
+  game.end_drag(:map_released)
 }
 
 fn explain(refusal: Refusal, name: Str) {

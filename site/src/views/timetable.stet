@@ -103,7 +103,7 @@ view Departure(entry: Entry) {
       value={@outing.departure}
       disabled={game.pins.has(@person)}
       on.input={game.try_departure(@person, value)}
-      on.change={game.finish_slide()}
+      on.change={game.end_drag(:bar_released)}
     />
     <Marks person={@person}/>
   </Track>

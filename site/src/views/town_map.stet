@@ -26,9 +26,9 @@ pub view TownMap() {
     on.pointerdown={if event.button == 0 { steering.press(:pointer(event.id), spot_under(event)) }}
     on.pointermove={steering.move(:pointer(event.id), spot_under(event))}
     on.pointerup={steering.release(:pointer(event.id))}
-    on.pointercancel={steering.cancel()}
+    on.pointercancel={steering.escape()}
     on.pointerleave={steering.leave()}
-    on.blur={steering.cancel()}
+    on.blur={steering.escape()}
     on.keydown={press_key(event)}
   >
     <Scenery setting={game.puzzle.setting}/>
@@ -66,7 +66,7 @@ fn press_key(event: KeyEvent) {
     "ArrowDown" => steering.nudge_cursor(0, 1)
     "Enter" => if not event.repeat { steering.click_cursor() }
     " " => if not event.repeat { steering.pick_up_or_put_down() }
-    "Escape" => steering.cancel()
+    "Escape" => steering.escape()
     else => return
   }
 

@@ -42,19 +42,19 @@ pub view Track(person: Person, children: view(), ...label) {
     }
 
     _ = follow(person, held, event)
-    game.finish_slide()
+    game.end_drag(:bar_released)
   }
 
   fn cancel(event: PointerEvent) {
     held = @hold else return
     if held.start.id != event.id { return }
     @hold = none
-    if held.slide is not none { game.finish_slide() }
+    if held.slide is not none { game.end_drag(:bar_released) }
   }
 
   fn click() {
     _ = take_hold(person, @tap.take() else return)
-    game.finish_slide()
+    game.end_drag(:bar_released)
   }
 
   <label
