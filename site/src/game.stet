@@ -111,37 +111,30 @@ fn keep_draft_as_step() {
   changed = @draft.take() else return
   if changed == @settled.plans { return }
   @history.record(@settled)
-  keep(@settled.with_plans(changed))
+  settle_and_save(@settled.with_plans(changed))
 }
 
 fn discard_draft() {
-  if @draft.take() is some(dropped) and dropped != @settled.plans { morning.interrupt() }
+  discarded = @draft.take() else return
+  stop_morning_if_due(@settled.with_plans(discarded), @settled, :abandoned_drag)
 }
 
-// Nothing that was under way carries over to other plans.
-fn leave_plans() {
-  end_drag(:plans_replaced)
-  steering.hide_cursor()
-  nudging.dismiss()
-}
-
-pub fn start_over() {
-  @history.record(@settled)
-  switch_to(@settled.started_over())
-}
+pub fn start_over() { take_step(@settled.started_over()) }
 
 pub fn toggle_pin(person: Person) {
   end_drag(:pin_or_nudge)
-  @history.record(@settled)
-  switch_to(@settled.with_pin_toggled(person))
+  take_step(@settled.with_pin_toggled(person))
 }
 
-pub fn note_nudged() { keep(@settled.nudged()) }
+pub fn note_nudged() { settle_and_save(@settled.nudged()) }
 
-// Takes up the plans that a nudge has shown, as one step to undo.
-pub fn adopt(plans: Schedule) {
+// Takes up the plans that a nudge has shown.
+pub fn adopt(plans: Schedule) { take_step(@settled.with_plans(plans)) }
+
+// Makes a change, as one step to undo.
+fn take_step(next: Attempt) {
   @history.record(@settled)
-  switch_to(@settled.with_plans(plans))
+  switch_to(next)
 }
 
 pub fn undo_change() {
@@ -155,30 +148,53 @@ pub fn redo_change() {
 }
 
 fn switch_to(next: Attempt) {
-  leave_plans()
-  if not @settled.differs_only_in_pins(next) { morning.interrupt() }
-  keep(next)
+  make_way_for(next, :own_step)
+  settle_and_save(next)
 }
 
-fn keep(next: Attempt) {
+fn settle_and_save(next: Attempt) {
   before = replace(edit @settled, next)
   progress.save(before, next)
 }
 
-// Takes up another tab's changes to this morning. Undo would erase them, so it starts afresh.
+// Takes up another tab's changes to this morning.
 pub fn catch_up() {
   saved = progress.load(@puzzle)
-  was_started_over = @is_nudged and not saved.is_nudged
-  are_plans_kept = saved.plans == @settled.plans and not was_started_over
-  if are_plans_kept and saved.pins == @pins {
+  if @settled.keeps_plans(saved) and saved.pins == @pins {
     if saved.is_nudged { @settled = @settled.nudged() }
     return
   }
 
-  leave_plans()
-  if not are_plans_kept { morning.interrupt() }
+  // Undo would erase those changes, so it starts afresh.
   @history.clear()
+  make_way_for(saved, :other_tab)
   @settled = saved
+}
+
+// Why the attempt on the page gives way to another.
+type Cause = own_step | other_tab | abandoned_drag
+
+fn make_way_for(next: Attempt, cause: Cause) {
+  leave_plans()
+  stop_morning_if_due(@settled, next, cause)
+}
+
+// Nothing that was under way carries over to other plans.
+fn leave_plans() {
+  end_drag(:plans_replaced)
+  steering.hide_cursor()
+  nudging.dismiss()
+}
+
+// Every step that's taken here stops the morning, apart from a pin's. Anything else stops it only
+// if the plans go.
+fn stop_morning_if_due(before: Attempt, after: Attempt, cause: Cause) {
+  plays_on = match cause {
+    :own_step => before.differs_only_in_pins(after)
+    :other_tab | :abandoned_drag => before.keeps_plans(after)
+  }
+
+  if not plays_on { morning.interrupt() }
 }
 
 pub fn has_heard(member: Member) -> Bool { member.person == :bruno or @heard.has(member.lineage) }

@@ -36,6 +36,12 @@ pub fn Attempt.differs_only_in_pins(self, other: Attempt) -> Bool {
   @pins != other.pins and @plans == other.plans and @is_nudged == other.is_nudged
 }
 
+// Untouched plans that have been started over are equal, but have stopped being nudged.
+pub fn Attempt.keeps_plans(self, next: Attempt) -> Bool {
+  was_started_over = @is_nudged and not next.is_nudged
+  @plans == next.plans and not was_started_over
+}
+
 pub fn Attempt.nudged(self) -> Attempt { Attempt { ..self, is_nudged: true } }
 
 pub fn Attempt.started_over(self) -> Attempt {
