@@ -1,15 +1,15 @@
-import test_tabs { role }
-import ./player { open_morning }
+import test_tabs
+import ./player { clock, open_morning }
 
 with test_tabs
 
 test "the keys wind the clock within the morning, play it and mute it" {
   tab = open_morning(1)
   for key in [",", ".", ".", ".", ","] { tab.press(key) }
-  expect tab.texts(role(:timer)) == ["7:02"]
+  expect clock(tab) == "7:02"
   tab.type("Clock", "15")
   for key in [".", ","] { tab.press(key) }
-  expect tab.texts(role(:timer)) == ["7:14"]
+  expect clock(tab) == "7:14"
   for key in ["m", "p"] { tab.press(key) }
   expect tab.is_visible("Pause") and tab.is_visible("Unmute")
 }

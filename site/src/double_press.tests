@@ -1,6 +1,6 @@
 import test_tabs { BrowserTab, css, wait }
 import ./player {
-  Pointer, Silent, belongings, chosen, scroll_until, show_nudge, skip_through, times,
+  Pointer, Silent, belongings, chosen, clock, flags, scroll_until, show_nudge, skip_through, times,
 }
 import ./sound/speaker { Speaker }
 
@@ -50,7 +50,7 @@ test "a double press of Show me shows the suggestion, and changes no walk" {
 
   wait(1s)
   press_at(tab, pointer, middle(tab, "Use it"))
-  expect chosen(tab) == "Wanda" and tab.count(css(".stop")) == 1
+  expect chosen(tab) == "Wanda" and flags(tab) == 1
 }
 
 // In the first morning, this brings up the button, with a shown nudge or a win for it to take away.
@@ -97,13 +97,13 @@ test "a second press of Show me does nothing at any height, even over the map or
   tab = pointer.open(3)
   tab.resize(width, height)
   show_nudge(tab)
-  before = belongings(tab) + tab.texts(css("[role=timer]"))
+  before = belongings(tab) + [clock(tab)]
   for top in 150..height - 30 by 28 {
     wait(1s)
     scroll_until(tab, "Show me", F64(top))
     place = middle(tab, "Show me")
     for _ in 0..2 { press_at(tab, pointer, place) }
-    expect belongings(tab) + tab.texts(css("[role=timer]")) == before
+    expect belongings(tab) + [clock(tab)] == before
   }
 }
 
@@ -123,7 +123,7 @@ test "after the page has moved, a press that's later or elsewhere counts, and so
     else => {
       press_at(tab, :finger, place)
       for key in ["tab", "enter"] { tab.press(key) }
-      expect chosen(tab) == "Wanda" and tab.count(css(".stop")) == 1
+      expect chosen(tab) == "Wanda" and flags(tab) == 1
     }
   }
 }

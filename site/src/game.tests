@@ -1,5 +1,7 @@
 import test_tabs { BrowserTab, css, open_tab }
-import ./player { click_tile, open_morning, point, show_nudge, skip_through, times, track }
+import ./player {
+  click_tile, departures, flags, open_morning, point, show_nudge, skip_through, times, track,
+}
 
 with test_tabs
 
@@ -9,12 +11,12 @@ test "changes are undone and redone one at a time, and the result is saved" {
   tab.type("Pip leaves at", "3")
   tab.type("Bruno leaves at", "1")
   tab.click("Start over")
-  expect tab.texts(css(".times strong")) == ["7:00", "7:00"]
+  expect departures(tab) == ["7:00", "7:00"]
   tab.click("Undo")
-  expect tab.texts(css(".times strong")) == ["7:01", "7:03"]
+  expect departures(tab) == ["7:01", "7:03"]
   for key in ["ctrl+z", "ctrl+z", "ctrl+z", "ctrl+shift+z"] { tab.press(key) }
   tab.reload()
-  expect tab.texts(css(".times strong")) == ["7:00", "7:03"]
+  expect departures(tab) == ["7:00", "7:03"]
 }
 
 test "Undo goes back 200 steps, and no further" {
@@ -100,7 +102,7 @@ test "two fingers can slide two bars at once" {
   tab.finger_down(track(:pip), 5.5 * minute_width, 10.0, finger: 2)
   tab.finger_move(track(:pip), 8.5 * minute_width, 10.0, finger: 2)
   for finger in [1, 2] { tab.finger_up(finger: finger) }
-  expect tab.texts(css(".times strong")) == ["7:04", "7:03"]
+  expect departures(tab) == ["7:04", "7:03"]
 }
 
 type Control = brunos_bar | pips_bar | town
@@ -129,10 +131,9 @@ test "whatever two fingers hold and however they end, each bar stays where it wa
   tab.finger_up(finger: lifted)
   if is_interrupted { tab.cancel_touch() } else { tab.finger_up(finger: 3 - lifted) }
 
-  expect tab.count(css(".stop"))
-    == if second == :town and (lifted == 2 or not is_interrupted) { 1 } else { 0 }
+  expect flags(tab) == if second == :town and (lifted == 2 or not is_interrupted) { 1 } else { 0 }
   tab.reload()
-  expect tab.texts(css(".times strong")) == [
+  expect departures(tab) == [
     if [first, second].has(:brunos_bar) { "7:02" } else { "7:00" },
     if [first, second].has(:pips_bar) { "7:03" } else { "7:00" },
   ]

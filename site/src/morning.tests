@@ -1,21 +1,19 @@
-import test_tabs { BrowserTab, becomes_true, css, role, wait }
-import ./player { Silent, hertz, open_morning, play_through }
+import test_tabs { becomes_true, css, wait }
+import ./player { Silent, clock, hertz, open_morning, play_through, tile }
 import ./sound/speaker { Speaker }
 
 with test_tabs, Speaker = Silent {}
-
-fn clock(tab: BrowserTab) -> Text { tab.texts(role(:timer))[0] }
 
 test "winding the clock shows where everyone is, and who's whistling" {
   tab = open_morning(1)
   tab.type("Pip leaves at", "3")
   tab.type("Clock", "2")
-  expect tab.attribute(css(".outdoors.person-bruno"), "transform") == "translate(90.0 210.0)"
+  expect tab.attribute(css(".outdoors.person-bruno"), "transform") == tile(1, 3)
   expect tab.count(css(".indoors.person-pip")) == 1
   tab.type("Clock", "3")
   expect tab.count(css(".ripple")) == 1
   tab.type("Clock", "4")
-  expect tab.attribute(css(".outdoors.person-pip"), "transform") == "translate(270.0 210.0)"
+  expect tab.attribute(css(".outdoors.person-pip"), "transform") == tile(4, 3)
   expect tab.count(css(".ripple")) == 2
   tab.type("Clock", "7")
   expect tab.count(css(".indoors.person-bruno")) == 1 and tab.count(css(".ripple")) == 1

@@ -1,15 +1,13 @@
 // A morning's being nudged, through Undo, reloads and other tabs, and what a win earns then.
-import test_tabs { BrowserTab, css }
+import test_tabs { css }
 import ./player {
-  Silent, is_nudged, nudge_in, open_morning, play_through, show_nudge, skip_through, take_nudge,
-  times,
+  Silent, is_nudged, marks, miss, nudge_in, open_morning, play_through, receive, show_nudge,
+  skip_through, take_nudge, times,
 }
 import ./rules/puzzles
 import ./sound/speaker { Speaker }
 
 with test_tabs, Speaker = Silent {}
-
-fn marks(tab: BrowserTab) -> List<Text> { tab.texts(css("[role=tab] .solved")) }
 
 test "hints and a nudge's first sentence are free, and the cost of Show me is told first" {
   tab = open_morning(1)
@@ -77,7 +75,7 @@ test "Show me in another tab nudges this one, and leaves its nudge, its clock an
 test "a tab that missed a Start over is nudged again by using its suggestion" {
   tab = open_morning(1)
   show_nudge(tab)
-  tab.store(:local, "whistled-across-town", `{}`, is_heard: false)
+  miss(tab, `{}`)
   tab.click("Use it")
   tab.reload()
   expect times(tab, :pip) == "7:03 to 7:13" and is_nudged(tab)
@@ -87,7 +85,7 @@ test "Start over in a tab that missed a nudge's plan leaves that plan nudged" {
   tab = open_morning(1)
   show_nudge(tab)
   missed = `{"nudged": ["lamb"], "plans": {"lamb": {"pip": {"departure": 3}}}}`
-  tab.store(:local, "whistled-across-town", missed, is_heard: false)
+  miss(tab, missed)
   tab.click("Start over")
   expect times(tab, :pip) == "7:03 to 7:13" and is_nudged(tab)
   tab.click("Start over")
@@ -121,7 +119,7 @@ test "a win while nudged has its own mark, and a later win earns a tick that's n
 
 test "a morning that was solved before there were nudges keeps its tick" {
   tab = open_morning(1)
-  tab.store(:local, "whistled-across-town", `{"solved": ["lamb"]}`)
+  receive(tab, `{"solved": ["lamb"]}`)
   _ = take_nudge(tab)
   skip_through(tab)
   expect marks(tab) == [", solved"]
@@ -133,7 +131,7 @@ test "a win earns no tick in a tab that missed another's Show me, or its Start o
   if is_nudged_here { show_nudge(tab) }
   tab.type("Pip leaves at", "3")
   missed = if is_nudged_here { `{}` } else { `{"nudged": ["lamb"]}` }
-  tab.store(:local, "whistled-across-town", missed, is_heard: false)
+  miss(tab, missed)
   skip_through(tab)
   expect marks(tab) == [", solved with a nudge"]
 }
@@ -141,7 +139,7 @@ test "a win earns no tick in a tab that missed another's Show me, or its Start o
 test "a morning that's solved with a nudge counts toward having every song" {
   tab = open_morning(1)
   others = puzzles.all[1..].map(puzzle => `"` + puzzle.id + `"`).join(", ")
-  tab.store(:local, "whistled-across-town", `{"solved": [` + others + `]}`)
+  receive(tab, `{"solved": [` + others + `]}`)
   _ = take_nudge(tab)
   skip_through(tab)
   expect tab.has_text(css(".ovation"), "every song")

@@ -1,23 +1,13 @@
 import test_tabs { BrowserTab, css }
 import ./player {
-  Silent, arrange, choose, click_tile, nudge_in, open_morning, pinned, play_through, point,
-  show_nudge, skip_through, take_nudge, times, toggle_pin, track,
+  Silent, arrange, choose, click_tile, marks, nudge_in, open_morning, pinned, plans_win,
+  play_through, show_nudge, skip_through, start_drag, stops, take_nudge, tile, times, toggle_pin,
+  track,
 }
 import ./rules/solutions { move }
 import ./sound/speaker { Speaker }
 
 with test_tabs, Speaker = Silent {}
-
-const plans_win = "These plans win. Play the morning."
-
-// The tiles of the chosen walker's flags.
-fn stops(tab: BrowserTab) -> List<Text> {
-  List.filled_by(tab.count(css(".stop")), i => {
-    tab.attribute(css(":nth-child({i + 1} of .stop)"), "transform") else "nowhere"
-  })
-}
-
-fn tile(x: Int, y: Int) -> Text { "translate({60 * x + 30}.0 {60 * y + 30}.0)" }
 
 fn viola_mark(tab: BrowserTab) -> Text { tab.name_of(css("li.person-viola .lesson")) }
 
@@ -34,7 +24,7 @@ test "a nudge changes nothing until it's used, and then is one step to undo" {
   expect times(tab, :pip) == "7:03 to 7:13" and stops(tab) == [] and nudge_in(tab) == []
   tab.click("Nudge")
   expect nudge_in(tab) == [plans_win] and not tab.is_visible("Show me")
-  expect tab.count(css(".solved")) == 0 and tab.count(css(".unheard")) == 2
+  expect marks(tab) == [] and tab.count(css(".unheard")) == 2
   tab.click("Undo")
   expect stops(tab) == [tile(8, 5)] and times(tab, :pip) == "7:00 to 7:14"
 }
@@ -116,7 +106,7 @@ test "winding and playing the clock leave a nudge, and ignore its suggestion" {
   choose(tab, :bruno)
   tab.click("Nudge")
   expect nudge_in(tab) == ["Changing one walk can win. Look at Pip’s.", "Have Pip leave at 7:03."]
-  expect tab.texts(css(".left-out .name")) == ["Pip", "Viola"] and tab.count(css(".solved")) == 0
+  expect tab.texts(css(".left-out .name")) == ["Pip", "Viola"] and marks(tab) == []
 }
 
 test "a nudge goes when the plans change in any way, or another morning opens" {
@@ -141,9 +131,7 @@ test "a refused stop leaves a nudge, and a drag ends it before the stop is put d
   show_nudge(tab)
   click_tile(tab, 1, 1)
   expect times(tab, :pip) == "7:00 to 7:10" and nudge_in(tab).size == 2
-  point(tab, 4, 3)
-  tab.pointer_down()
-  point(tab, 5, 3)
+  start_drag(tab, [(4, 3), (5, 3)])
   expect nudge_in(tab) == []
 }
 

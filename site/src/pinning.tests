@@ -1,7 +1,7 @@
 import test_tabs { BrowserTab, becomes_true, css, wait }
 import ./player {
-  Silent, arrange, choose, click_tile, is_nudged, open_morning, pinned, play_through, point,
-  skip_through, times, toggle_pin, track,
+  Silent, arrange, choose, chosen, click_tile, flags, is_nudged, marks, open_morning, pinned,
+  plans_win, play_through, point, press_keys, times, toggle_pin, track,
 }
 import ./rules/solutions { move }
 import ./sound/speaker { Speaker }
@@ -11,7 +11,7 @@ with test_tabs, Speaker = Silent {}
 // Waits for the words to go, so that the next try has to say them again.
 fn expect_pip_refused(tab: BrowserTab) {
   expect tab.is_visible("Pip’s walk is pinned.")
-  expect tab.count(css(".stop")) == 1 and times(tab, :pip) == "7:00 to 7:14"
+  expect flags(tab) == 1 and times(tab, :pip) == "7:00 to 7:14"
   expect becomes_true(10s, () => not tab.is_visible("Pip’s walk is pinned."))
 }
 
@@ -32,7 +32,7 @@ test "a pinned walker can be chosen, but no click, drag or key changes a stop" {
   tab.pointer_up()
   expect_pip_refused(tab)
   for keys in ["enter", "right space left"] {
-    for key in keys.words() { tab.press_in(css("#town"), key) }
+    press_keys(tab, keys)
     expect_pip_refused(tab)
   }
 
@@ -58,7 +58,7 @@ test "a pinned bar chooses its walker and doesn't slide, and the others still do
   drag_bar(tab, "pip", 7.5, 10.5)
   tab.press("right")
   expect tab.is_disabled("Pip leaves at") and times(tab, :pip) == "7:00 to 7:14"
-  expect tab.texts(css(".chosen .who strong")) == ["Pip"]
+  expect chosen(tab) == "Pip"
   drag_bar(tab, "bruno", 3.5, 5.5)
   expect times(tab, :bruno) == "7:02 to 7:08"
 }
@@ -80,9 +80,9 @@ test "a pin is one step to undo, and Start over takes it away along with the pla
   }
 
   tab.click("Nudge")
-  expect tab.is_visible("These plans win. Play the morning.")
+  expect tab.is_visible(plans_win)
   play_through(tab)
-  expect tab.texts(css("[role=tab] .solved")) == [", solved"]
+  expect marks(tab) == [", solved"]
 }
 
 test "the keys pin and unpin, and can undo onto a pin from the bar itself" {
@@ -110,7 +110,7 @@ test "pinning, and undoing it, leave a morning playing, and a win's tunes and ma
   tree = tab.texts(css(".family"))
   toggle_pin(tab, :pip)
   expect tab.texts(css(".family")) == tree and tab.count(css(".ovation")) == 1
-  expect tab.texts(css("[role=tab] .solved")) == [", solved"] and not is_nudged(tab)
+  expect marks(tab) == [", solved"] and not is_nudged(tab)
 }
 
 test "a pin keeps a bar where another finger has slid it, and puts back a stop that's held" {

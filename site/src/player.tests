@@ -32,6 +32,24 @@ pub fn open_on_phone(number: Int) -> BrowserTab {
   tab
 }
 
+// Players' saves are under this key, so it's spelled out here and not taken from the page's code.
+const save_key = "whistled-across-town"
+
+pub fn open_saved(save: Str) -> BrowserTab {
+  tab = open_blank_tab()
+  tab.store(:local, save_key, save)
+  tab.visit("/")
+  tab
+}
+
+pub fn save_in(tab: BrowserTab) -> Text? { tab.stored(:local, save_key) }
+
+// Another tab writes this save, and this one is told.
+pub fn receive(tab: BrowserTab, save: Str) { tab.store(:local, save_key, save) }
+
+// A tab that's frozen in the background isn't told what the others save.
+pub fn miss(tab: BrowserTab, save: Str) { tab.store(:local, save_key, save, is_heard: false) }
+
 // Scrolls until the target's top is this far down the screen, or as near as the page allows.
 pub fn scroll_until(tab: BrowserTab, target: Str, top: F64) {
   tab.scroll_by(css("html"), 0.0, tab.bounding_box(target).y - top)
@@ -39,7 +57,18 @@ pub fn scroll_until(tab: BrowserTab, target: Str, top: F64) {
 
 pub fn track(person: Person) -> Text { css(".timetable .person-{person.name} .track") }
 
-pub fn chosen(tab: BrowserTab) -> Text { tab.texts(css(".chosen .who strong"))[0] }
+pub fn chosen(tab: BrowserTab) -> Text { only_text(tab, css(".chosen .who strong")) }
+
+pub fn clock(tab: BrowserTab) -> Text { only_text(tab, role(:timer)) }
+
+fn only_text(tab: BrowserTab, target: Str) -> Text {
+  texts = tab.texts(target)
+  expect texts.size == 1
+  texts[0]
+}
+
+// What each solved morning's tab says of its mark.
+pub fn marks(tab: BrowserTab) -> List<Text> { tab.texts(css("[role=tab] .solved")) }
 
 pub fn choose(tab: BrowserTab, person: Person) {
   tab.click(css(".timetable .person-{person.name} .who"))
@@ -68,6 +97,34 @@ pub fn click_tile(tab: BrowserTab, x: Int, y: Int) {
   tab.pointer_up()
 }
 
+// Presses the mouse on the first of these tiles, and takes it over the rest.
+pub fn start_drag(tab: BrowserTab, tiles: [(Int, Int)]) {
+  for i, (x, y) in tiles {
+    point(tab, x, y)
+    if i == 0 { tab.pointer_down() }
+  }
+}
+
+// Gives the map the focus, and presses each of these keys.
+pub fn press_keys(tab: BrowserTab, keys: Str) {
+  tab.focus(css("#town"))
+  for key in keys.words() { tab.press(key) }
+}
+
+// The transform of whatever is drawn on this tile.
+pub fn tile(x: Int, y: Int) -> Text { "translate({60 * x + 30}.0 {60 * y + 30}.0)" }
+
+pub fn flags(tab: BrowserTab) -> Int { tab.count(css(".stop")) }
+
+// The tiles of the chosen walker's flags.
+pub fn stops(tab: BrowserTab) -> List<Text> {
+  List.filled_by(flags(tab), i => {
+    tab.attribute(css(":nth-child({i + 1} of .stop)"), "transform") else "nowhere"
+  })
+}
+
+pub fn departures(tab: BrowserTab) -> List<Text> { tab.texts(css(".times strong")) }
+
 pub fn times(tab: BrowserTab, person: Person) -> Text {
   tab.texts(css(".timetable .person-{person.name} .times"))[0]
 }
@@ -84,6 +141,8 @@ pub fn arrange(tab: BrowserTab, moves: [Move]) {
     tab.type("{it.person.title} leaves at", "{it.plan.departure}")
   }
 }
+
+pub const plans_win = "These plans win. Play the morning."
 
 // The nudge's sentences: what it found, and after "Show me", what to do.
 pub fn nudge_in(tab: BrowserTab) -> List<Text> { tab.texts(css(".nudge p")) }
@@ -105,11 +164,8 @@ pub fn is_nudged(tab: BrowserTab) -> Bool { tab.is_visible("Nudged") }
 
 // All that a player could lose to a stray touch.
 pub fn belongings(tab: BrowserTab) -> List<Text> {
-  tab.texts(css(".times, .nudge p, .clock-bar .primary")) + [
-    chosen(tab),
-    "{tab.is_disabled(role(:button, "Undo"))}",
-    tab.stored(:local, "whistled-across-town") else "",
-  ]
+  tab.texts(css(".times, .nudge p, .clock-bar .primary"))
+    + [chosen(tab), "{tab.is_disabled(role(:button, "Undo"))}", save_in(tab) else ""]
 }
 
 pub type Pointer = mouse | finger

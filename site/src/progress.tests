@@ -1,6 +1,9 @@
 import random
-import test_tabs { BrowserTab, css, open_blank_tab, open_tab }
-import ./player { Silent, click_tile, open_morning, play_through, skip_through, times }
+import test_tabs { BrowserTab, css, open_tab }
+import ./player {
+  Silent, click_tile, departures, marks, miss, open_morning, open_saved, play_through, receive,
+  skip_through, times,
+}
 import ./sound/speaker { Speaker }
 
 with test_tabs, Speaker = Silent {}
@@ -11,13 +14,11 @@ const winning_save: Str = embed "golden/winning_save.json"
 
 test "winning plans that were saved by the first version still win" {
   set_time_limit(2m)
-  tab = open_blank_tab()
-  tab.store(:local, "whistled-across-town", winning_save)
-  tab.visit("/")
+  tab = open_saved(winning_save)
   for number in 1..=9 {
     tab.click("Morning {number}")
     skip_through(tab)
-    expect tab.count(css(".solved")) == number
+    expect marks(tab).size == number
   }
 }
 
@@ -26,7 +27,7 @@ test "if two tabs change the same morning, both changes are kept" {
   tab.type("Pip leaves at", "3")
   other.type("Bruno leaves at", "2")
   tab.reload()
-  expect tab.texts(css(".times strong")) == ["7:02", "7:03"]
+  expect departures(tab) == ["7:02", "7:03"]
 }
 
 type Step = move_bruno | move_pip | undo | start_over | listen
@@ -36,12 +37,12 @@ type Step = move_bruno | move_pip | undo | start_over | listen
 test "two tabs that take turns show the same plans, and neither undoes the other's" {
   set_time_limit(3m)
   tabs = [open_tab("/"), open_tab("/")]
-  var departures = (0, 0), earlier = List<(Int, Int)>(), last_writer = 0
+  var planned = (0, 0), earlier = List<(Int, Int)>(), last_writer = 0
   var dice = random.new(each(1, 2))
   for _ in 0..40 {
     (writer, step, minute) = (dice.below(2), Step.all[dice.below(Step.all.size)], dice.below(6))
     tab = tabs[writer]
-    var changed = departures
+    var changed = planned
     match step {
       :move_bruno => {
         tab.type("Bruno leaves at", "{minute}")
@@ -51,52 +52,51 @@ test "two tabs that take turns show the same plans, and neither undoes the other
         tab.type("Pip leaves at", "{minute}")
         changed.1 = minute
       }
-      :start_over => if departures != (0, 0) {
+      :start_over => if planned != (0, 0) {
         tab.click("Start over")
         changed = (0, 0)
       }
       :undo => if writer == last_writer and earlier.pop() is some(before) {
         tab.click("Undo")
-        (departures, changed) = (before, before)
+        (planned, changed) = (before, before)
       }
       :listen => skip_through(tab)
     }
 
-    if changed != departures {
+    if changed != planned {
       if writer != last_writer { earlier.clear() }
-      earlier.push(departures)
-      (departures, last_writer) = (changed, writer)
+      earlier.push(planned)
+      (planned, last_writer) = (changed, writer)
     }
 
     for i, either in tabs {
-      expect either.texts(css(".times strong")) == ["7:0{departures.0}", "7:0{departures.1}"]
+      expect departures(either) == ["7:0{planned.0}", "7:0{planned.1}"]
       expect either.is_enabled("Undo") == (i == last_writer and not earlier.is_empty())
     }
   }
 }
 
-// A tab that's frozen in the background isn't told what the others save.
 test "no change in a tab that missed a save erases the plans that it didn't touch" {
   tab = open_morning(1)
   for minute in ["1", "2"] { tab.type("Bruno leaves at", minute) }
   tab.click("Undo")
   missed = `{"plans": {"lamb": {"bruno": {"departure": 1}, "pip": {"departure": 3}}}}`
-  tab.store(:local, "whistled-across-town", missed, is_heard: false)
+  miss(tab, missed)
   (control, minute) = each(("Bruno leaves at", 4), ("Undo", 0), ("Redo", 2), ("Start over", 0))
   if control == "Bruno leaves at" { tab.type(control, "{minute}") } else { tab.click(control) }
-  expect tab.texts(css(".times strong")) == ["7:0{minute}", "7:03"]
+  expect departures(tab) == ["7:0{minute}", "7:03"]
   expect tab.is_disabled("Undo") and tab.is_disabled("Redo")
   tab.reload()
-  expect tab.texts(css(".times strong")) == ["7:0{minute}", "7:03"]
+  expect departures(tab) == ["7:0{minute}", "7:03"]
 }
 
 test "a win in a tab that missed a save counts, and leaves the newer plans alone" {
   tab = open_morning(1)
   tab.type("Pip leaves at", "3")
   missed = `{"plans": {"lamb": {"pip": {"departure": 1}}}}`
-  tab.store(:local, "whistled-across-town", missed, is_heard: false)
+  miss(tab, missed)
   play_through(tab)
-  expect tab.count(css(".solved")) == 1 and times(tab, :pip) == "7:01 to 7:11"
+  expect marks(tab).size == 1 and times(tab, :pip) == "7:01 to 7:11"
 }
 
 test "work on another morning in another tab leaves this one playing, with its Undo" {
@@ -111,9 +111,9 @@ test "muting in another tab silences this one's song" {
   tab = open_morning(1)
   tab.click(css(".request button.person-viola"))
   hushes = Speaker.hush.calls.size
-  tab.store(:local, "whistled-across-town", `{"last_opened": "joy"}`)
+  receive(tab, `{"last_opened": "joy"}`)
   expect Speaker.hush.calls.size == hushes
-  tab.store(:local, "whistled-across-town", `{"is_muted": true}`)
+  receive(tab, `{"is_muted": true}`)
   expect tab.is_visible("Unmute") and Speaker.hush.calls.size == hushes + 1
 }
 
@@ -132,12 +132,12 @@ test "only a win marks a morning as solved, and another tab's work doesn't undo 
   tab = open_morning(1)
   other = open_morning(3)
   tab.type("Pip leaves at", "3")
-  expect tab.count(css(".solved")) == 0
+  expect marks(tab) == []
   skip_through(tab)
   other.type("Pip leaves at", "1")
   skip_through(other)
   tab.reload()
-  expect tab.count(css(".solved")) == 1
+  expect marks(tab).size == 1
   expect tab.count(css("[role=tab]:first-of-type .solved")) == 1
 }
 
@@ -156,23 +156,15 @@ test "muting in another morning keeps a win, and awards nothing" {
 }
 
 test "saved plans that break the rules are mended or left out" {
-  tab = open_blank_tab()
   bruno = `"bruno": {"departure": 2, "stops": [{"x": 9007199254740991, "y": -4}]}`
   pip = `"pip": {"departure": 99, "stops": []}`
-  tab.store(
-    :local,
-    "whistled-across-town",
-    `{"last_opened": "gone", "plans": {"lamb": {` + "{bruno}, {pip}" + `}}}`,
-  )
-  tab.visit("/")
+  tab = open_saved(`{"last_opened": "gone", "plans": {"lamb": {` + "{bruno}, {pip}" + `}}}`)
   expect tab.texts(css(".times")) == ["7:00 to 7:06", "7:05 to 7:15"]
 }
 
 test "a save with a wrongly typed field starts afresh" {
-  tab = open_blank_tab()
   (field, solved) = each(("true", 1), ("7", 0))
-  tab.store(:local, "whistled-across-town", `{"solved": ["lamb"], "is_muted": ` + field + `}`)
-  tab.visit("/")
+  tab = open_saved(`{"solved": ["lamb"], "is_muted": ` + field + `}`)
   expect solved_mornings(tab).size == solved
 }
 
@@ -191,11 +183,11 @@ test "plans that can't be saved stay on the page, and are saved once there's roo
   tab.set_storage_full(true)
   tab.type("Pip leaves at", "3")
   tab.type("Bruno leaves at", "2")
-  expect tab.texts(css(".times strong")) == ["7:02", "7:03"]
+  expect departures(tab) == ["7:02", "7:03"]
   tab.set_storage_full(false)
   tab.click("Undo")
   tab.reload()
-  expect tab.texts(css(".times strong")) == ["7:01", "7:03"]
+  expect departures(tab) == ["7:01", "7:03"]
 }
 
 test "muting silences the page until it's undone, and the morning plays on" {

@@ -1,7 +1,10 @@
 // Pins through reloads, and among tabs.
 import random
-import test_tabs { BrowserTab, css, open_blank_tab, open_tab }
-import ./player { Silent, is_nudged, nudge_in, open_morning, pinned, show_nudge, times, toggle_pin }
+import test_tabs { css, open_tab }
+import ./player {
+  Silent, is_nudged, marks, miss, nudge_in, open_morning, open_saved, pinned, show_nudge, times,
+  toggle_pin,
+}
 import ./rules/person { Person }
 import ./sound/speaker { Speaker }
 
@@ -27,12 +30,10 @@ test "each morning has its own pins, for its walkers alone, which tabs share and
 }
 
 test "an older save has no pins, and a pin for someone who doesn't walk is left out" {
-  tab = open_blank_tab()
   pins = each("", `, "pins": {"lamb": ["viola", "flora", "nobody"]}`)
   save = `{"solved": ["lamb"], "plans": {"lamb": {"pip": {"departure": 3}}}` + pins + `}`
-  tab.store(:local, "whistled-across-town", save)
-  tab.visit("/")
-  expect pinned(tab) == [] and times(tab, :pip) == "7:03 to 7:13" and tab.count(css(".solved")) == 1
+  tab = open_saved(save)
+  expect pinned(tab) == [] and times(tab, :pip) == "7:03 to 7:13" and marks(tab).size == 1
   tab.type("Pip leaves at", "0")
   expect tab.is_disabled("Start over")
 }
@@ -44,11 +45,6 @@ test "a pin in another tab takes away this one's nudge and its Undo, and leaves 
   expect nudge_in(tab).size == 1
   toggle_pin(other, :pip)
   expect nudge_in(tab) == [] and tab.is_disabled("Undo") and tab.is_visible("Pause")
-}
-
-// A tab that's frozen in the background isn't told what the others save.
-fn miss(tab: BrowserTab, save: Str) {
-  tab.store(:local, "whistled-across-town", save, is_heard: false)
 }
 
 test "nothing that's done in a tab that missed a pin changes that walk" {

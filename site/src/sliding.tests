@@ -2,8 +2,8 @@
 import random
 import test_tabs { BrowserTab, css }
 import ./player {
-  Pointer, Silent, belongings, choose, chosen, nudge_in, open_morning, open_on_phone, point,
-  scroll_until, show_nudge, times, toggle_pin, track,
+  Pointer, Silent, belongings, choose, chosen, nudge_in, open_morning, open_on_phone, plans_win,
+  point, scroll_until, show_nudge, times, toggle_pin, track,
 }
 import ./rules/person { Person }
 import ./sound/speaker { Speaker }
@@ -27,7 +27,7 @@ test "a swipe up from a bar or its track scrolls the page, and leaves the walk a
     tab.finger_up()
     expect tab.bounding_box(track(:pip)).y < before - 100.0
     expect times(tab, :pip) == "7:03 to 7:13"
-    expect nudge_in(tab) == ["These plans win. Play the morning."]
+    expect nudge_in(tab) == [plans_win]
   }
 
   expect times(open_morning(1), :pip) == "7:03 to 7:13"

@@ -1,8 +1,9 @@
 // In the first morning, Bruno walks from (1, 1) to (5, 3), which takes six of the 15 minutes.
 import random
-import test_tabs { BrowserTab, css, open_blank_tab, open_tab }
+import test_tabs { css, open_tab }
 import ./player {
-  Silent, arrange, choose, click_tile, is_nudged, nudge_in, open_morning, point, show_nudge, times,
+  Silent, arrange, choose, chosen, click_tile, flags, is_nudged, nudge_in, open_morning, open_saved,
+  plans_win, point, press_keys, save_in, show_nudge, start_drag, stops, tile, times,
 }
 import ./rules/puzzles
 import ./rules/solutions
@@ -10,17 +11,6 @@ import ./rules/town { Spot }
 import ./sound/speaker { Speaker }
 
 with test_tabs, Speaker = Silent {}
-
-fn flags(tab: BrowserTab) -> Int { tab.count(css(".stop")) }
-
-fn tile(x: Int, y: Int) -> Text { "translate({60 * x + 30}.0 {60 * y + 30}.0)" }
-
-fn start_drag(tab: BrowserTab, tiles: [(Int, Int)]) {
-  for i, (x, y) in tiles {
-    point(tab, x, y)
-    if i == 0 { tab.pointer_down() }
-  }
-}
 
 test "a click adds a stop, and a second click removes it" {
   tab = open_morning(1)
@@ -57,7 +47,7 @@ test "a dragged stop stays at the last tile that would do" {
   click_tile(tab, 7, 3)
   start_drag(tab, [(7, 3), (8, 3), (9, 3), (11, 1)])
   tab.pointer_up()
-  expect tab.attribute(css(".stop"), "transform") == "translate(510.0 210.0)"
+  expect stops(tab) == [tile(8, 3)]
   expect times(tab, :bruno) == "7:00 to 7:12"
   expect tab.is_visible("That would take Bruno 22 minutes, and there are only 15.")
 }
@@ -127,10 +117,10 @@ test "a drag goes on through another tab's Show me" {
   (other, tab) = (open_morning(1), open_morning(1))
   start_drag(tab, [(6, 3), (7, 3)])
   show_nudge(other)
-  expect is_nudged(tab) and has_only_flag_at(tab, 7, 3)
+  expect is_nudged(tab) and stops(tab) == [tile(7, 3)]
   point(tab, 8, 3)
   tab.pointer_up()
-  expect has_only_flag_at(tab, 8, 3) and times(tab, :bruno) == "7:00 to 7:12"
+  expect stops(tab) == [tile(8, 3)] and times(tab, :bruno) == "7:00 to 7:12"
   expect tab.is_enabled("Undo")
 }
 
@@ -142,13 +132,13 @@ test "clicking someone, their home or their errand chooses them" {
     else => click_tile(tab, 11, 0)
   }
 
-  expect tab.texts(css(".chosen .who strong")) == ["Pip"] and flags(tab) == 0
+  expect chosen(tab) == "Pip" and flags(tab) == 0
 }
 
 test "the keys add and remove a stop, and the cursor stays on the map" {
   tab = open_morning(1)
-  for key in ["left", "left", "right", "right", "enter"] { tab.press_in(css("#town"), key) }
-  expect tab.attribute(css(".stop"), "transform") == "translate(150.0 90.0)"
+  press_keys(tab, "left left right right enter")
+  expect stops(tab) == [tile(2, 1)]
   tab.press("enter")
   expect flags(tab) == 0
 }
@@ -156,8 +146,7 @@ test "the keys add and remove a stop, and the cursor stays on the map" {
 test "the keys can send someone down a street and back to a tile that they've passed" {
   tab = open_morning(1)
   choose(tab, :pip)
-  tab.focus(css("#town"))
-  for key in "right right right enter right space left left left space".words() { tab.press(key) }
+  press_keys(tab, "right right right enter right space left left left space")
   expect tab.texts(css(".minute"))[..5] == ["0", "1,5", "2,4,6", "3,7", "8"]
 }
 
@@ -172,7 +161,7 @@ test "the keys make the same plans as the pointer does, over any clicks and drag
     start_drag(by_pointer, [(x, y)])
 
     // After Escape, the cursor starts again from Bruno's doorstep.
-    for key in ["escape", "left", "up"] { by_keys.press_in(css("#town"), key) }
+    press_keys(by_keys, "escape left up")
     for _ in 0..x { by_keys.press("right") }
     for _ in 0..y { by_keys.press("down") }
     ending = ["space", "space", "enter", "escape", "click"][dice.below(5)]
@@ -194,8 +183,7 @@ test "the keys make the same plans as the pointer does, over any clicks and drag
     by_pointer.pointer_up()
     by_keys.press(if ending == "click" { "enter" } else { ending })
     expect by_keys.texts(css(".minute")) == by_pointer.texts(css(".minute"))
-    expect by_keys.stored(:local, "whistled-across-town")
-      == by_pointer.stored(:local, "whistled-across-town")
+    expect save_in(by_keys) == save_in(by_pointer)
   }
 
   expect flags(by_keys) > 1
@@ -203,33 +191,25 @@ test "the keys make the same plans as the pointer does, over any clicks and drag
 
 test "a stop that the keys hold ignores the pointer, and is put back on leaving or playing" {
   tab = open_morning(1)
-  for key in ["right", "space"] { tab.press_in(css("#town"), key) }
+  press_keys(tab, "right space")
   expect tab.is_visible("Space puts the stop down, and Escape puts it back.")
   point(tab, 7, 3)
   tab.hover("Play the morning")
   tab.press("right")
-  expect tab.attribute(css(".stop"), "transform") == "translate(210.0 90.0)"
+  expect stops(tab) == [tile(3, 1)]
   tab.press(each("tab", "p"))
   expect flags(tab) == 0 and tab.is_disabled("Undo")
 }
 
 test "a key that's held down on the map acts once" {
   tab = open_morning(1)
-  tab.press_in(css("#town"), "right")
+  press_keys(tab, "right")
   key = each("enter", "space")
   tab.key_down(key)
   tab.key_repeat(key)
   tab.key_up(key)
   if key == "space" { tab.press(key) }
   expect flags(tab) == 1
-}
-
-fn press_keys(tab: BrowserTab, keys: Str) {
-  for key in keys.words() { tab.press_in(css("#town"), key) }
-}
-
-fn has_only_flag_at(tab: BrowserTab, x: Int, y: Int) -> Bool {
-  flags(tab) == 1 and tab.attribute(css(".stop"), "transform") == tile(x, y)
 }
 
 test "Space puts a stop back down where it was, or was last on the street, with no step to undo" {
@@ -239,19 +219,19 @@ test "Space puts a stop back down where it was, or was last on the street, with 
   press_keys(tab, "right right right down")
   for keys in ["space space", "space right space"] {
     press_keys(tab, keys)
-    expect has_only_flag_at(tab, 5, 2) and tab.is_disabled("Undo")
+    expect stops(tab) == [tile(5, 2)] and tab.is_disabled("Undo")
   }
 
   tab.click("Nudge")
-  expect nudge_in(tab) == ["These plans win. Play the morning."]
+  expect nudge_in(tab) == [plans_win]
 }
 
 test "Space adds a stop where there's none, and moves it, and Enter removes it" {
   tab = open_morning(2)
   press_keys(tab, "right right right down space space")
-  expect has_only_flag_at(tab, 5, 2)
+  expect stops(tab) == [tile(5, 2)]
   press_keys(tab, "space up space")
-  expect has_only_flag_at(tab, 5, 1)
+  expect stops(tab) == [tile(5, 1)]
   press_keys(tab, "enter")
   expect flags(tab) == 0
 }
@@ -262,9 +242,7 @@ const two_stops = `{"last_opened": "twinkle", "plans": {"twinkle": {"bruno": `
 
 test "however the keys carry a stop, it ends on its last street, and if that's its own, as it was" {
   set_time_limit(2m)
-  tab = open_blank_tab()
-  tab.store(:local, "whistled-across-town", two_stops)
-  tab.visit("/")
+  tab = open_saved(two_stops)
   press_keys(tab, "right right right down p space")
 
   origin = Spot { x: 5, y: 2 }
@@ -280,12 +258,9 @@ test "however the keys carry a stop, it ends on its last street, and if that's i
   tab.press(each("space", "enter"))
   expect tab.is_visible("Pause") == not has_left
   expect tab.is_disabled("Undo") == (last_street == origin)
-  if last_street == origin {
-    expect tab.stored(:local, "whistled-across-town") == two_stops
-  }
+  if last_street == origin { expect save_in(tab) == two_stops }
 
   tab.reload()
   expect flags(tab) == 2
-  expect tab.attribute(css(":nth-child(1 of .stop)"), "transform")
-    == tile(last_street.x, last_street.y)
+  expect stops(tab)[0] == tile(last_street.x, last_street.y)
 }

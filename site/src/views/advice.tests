@@ -1,5 +1,5 @@
 import test_tabs { BrowserTab, css, wait }
-import ../player { open_morning, times }
+import ../player { open_morning, stops, tile, times }
 
 with test_tabs
 
@@ -33,7 +33,7 @@ test "on a phone, Show me brings the whole map, its sentence and Use it into vie
   tab.resize(width, height)
   for control in ["Nudge", "Show me"] { tab.tap(control) }
   wait(1s)
-  expect tab.attribute(css(".suggested-stop"), "transform") == "translate(690.0 270.0)"
+  expect tab.attribute(css(".suggested-stop"), "transform") == tile(11, 4)
   expect tab.texts(css("#instruction"))
     == ["Have Sam leave at 7:00, with one stop, where it’s marked."]
   for target in [css("#town"), css(".suggested-stop"), css("#instruction"), "Use it"] {
@@ -43,5 +43,5 @@ test "on a phone, Show me brings the whole map, its sentence and Use it into vie
   (map, words) = (tab.bounding_box(css("#town")), tab.bounding_box(css("#instruction")))
   expect map.y + map.height <= words.y and not tab.overflows_horizontally(css("html"))
   tab.tap("Use it")
-  expect tab.attribute(css(".stop"), "transform") == "translate(690.0 270.0)"
+  expect stops(tab) == [tile(11, 4)]
 }

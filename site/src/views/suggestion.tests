@@ -1,5 +1,5 @@
 import test_tabs { BrowserTab, css, wait }
-import ../player { arrange, choose, nudge_in, open_morning, show_nudge, times }
+import ../player { arrange, choose, chosen, flags, nudge_in, open_morning, show_nudge, tile, times }
 import ../rules/solutions { move }
 
 with test_tabs
@@ -14,7 +14,7 @@ test "Show me chooses the walker, and draws the suggested walk beside the presen
   tab.click("Nudge")
   expect drawings(tab) == 0
   tab.click("Show me")
-  expect tab.texts(css(".chosen .who strong")) == ["Bruno"]
+  expect chosen(tab) == "Bruno"
 
   // From (3, 1) both ways round are equally short, so he goes on to the right.
   expect tab.attribute(css(".suggested-walk .dashes"), "points")
@@ -23,9 +23,9 @@ test "Show me chooses the walker, and draws the suggested walk beside the presen
   expect tab.attribute(css(".chosen .walk"), "points")
     == "142.0 82.0, 82.0 82.0, 82.0 142.0, 82.0 202.0, 82.0 262.0, 82.0 322.0, 142.0 322.0, "
       + "202.0 322.0"
-  expect tab.attribute(css(".suggested-stop"), "transform") == "translate(210.0 90.0)"
+  expect tab.attribute(css(".suggested-stop"), "transform") == tile(3, 1)
   expect tab.name_of(css("li.person-bruno .suggested-bar")) == "Suggested: 7:00 to 7:09"
-  expect drawings(tab) == 3 and tab.count(css(".stop")) == 0
+  expect drawings(tab) == 3 and flags(tab) == 0
   tab.click("Use it")
   expect drawings(tab) == 0 and times(tab, :bruno) == "7:00 to 7:09"
 }
@@ -55,9 +55,9 @@ test "a change in another tab takes away the nudge and its drawings, and doesn't
     "Changing one walk can win. Look at Wanda’s.",
     "Have Wanda leave at 7:00, with one stop, where it’s marked.",
   ]
-  expect tab.attribute(css(".suggested-stop"), "transform") == "translate(330.0 150.0)"
+  expect tab.attribute(css(".suggested-stop"), "transform") == tile(5, 2)
   expect drawings(tab) == 3 and drawings(other) == 0
   other.type("Flora leaves at", "1")
   expect nudge_in(tab) == [] and drawings(tab) == 0
-  expect tab.texts(css(".chosen .who strong")) == ["Wanda"] and tab.count(css(".stop")) == 0
+  expect chosen(tab) == "Wanda" and flags(tab) == 0
 }

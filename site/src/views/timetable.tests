@@ -1,5 +1,5 @@
 import test_tabs { css }
-import ../player { arrange, choose, open_morning, times, track }
+import ../player { arrange, choose, chosen, open_morning, times, track }
 import ../rules/puzzles
 import ../rules/solutions { move }
 
@@ -57,7 +57,7 @@ test "choosing someone, and then a morning that they aren't in, goes back to Bru
   tab = open_morning(2)
   choose(tab, :flora)
   tab.click("Morning 1")
-  expect tab.texts(css(".chosen .who strong")) == ["Bruno"]
+  expect chosen(tab) == "Bruno"
 }
 
 test "a finger can pick a minute of the longest morning, on a small phone" {
