@@ -1,6 +1,6 @@
 import test_tabs { BrowserTab, css, open_tab }
 import ./player {
-  click_tile, departures, flags, open_morning, point, show_nudge, skip_through, times, track,
+  Pointer, click_tile, departures, flags, open_morning, point, show_nudge, skip_through, times,
 }
 
 with test_tabs
@@ -48,11 +48,7 @@ test "starting untouched plans over stops a morning in every tab, and undoing th
 
 test "dragging a bar along the morning is one step to undo" {
   tab = open_morning(1)
-  minute_width = tab.bounding_box("Bruno leaves at").width / 16.0
-  tab.point_at(track(:bruno), 3.5 * minute_width, 10.0)
-  tab.pointer_down()
-  for minutes in [4.5, 5.5, 7.5] { tab.point_at(track(:bruno), minutes * minute_width, 10.0) }
-
+  Pointer.mouse.hold_bar(tab, :bruno, [3, 4, 5, 7])
   expect times(tab, :bruno) == "7:04 to 7:10"
   tab.pointer_up()
   tab.click("Undo")
@@ -84,9 +80,7 @@ test "Undo takes back a win's ovation, and never reaches into another morning" {
 
 test "a bar stays where an interrupted touch left it, through later changes and a reload" {
   tab = open_morning(1)
-  minute_width = tab.bounding_box("Bruno leaves at").width / 16.0
-  tab.finger_down(track(:bruno), 3.5 * minute_width, 10.0)
-  tab.finger_move(track(:bruno), 7.5 * minute_width, 10.0)
+  Pointer.finger.hold_bar(tab, :bruno, [3, 7])
   tab.cancel_touch()
   expect times(tab, :bruno) == "7:04 to 7:10"
   tab.type("Pip leaves at", "1")
@@ -96,27 +90,23 @@ test "a bar stays where an interrupted touch left it, through later changes and 
 
 test "two fingers can slide two bars at once" {
   tab = open_morning(1)
-  minute_width = tab.bounding_box("Bruno leaves at").width / 16.0
-  tab.finger_down(track(:bruno), 3.5 * minute_width, 10.0)
-  tab.finger_move(track(:bruno), 7.5 * minute_width, 10.0)
-  tab.finger_down(track(:pip), 5.5 * minute_width, 10.0, finger: 2)
-  tab.finger_move(track(:pip), 8.5 * minute_width, 10.0, finger: 2)
+  Pointer.finger.hold_bar(tab, :bruno, [3, 7])
+  Pointer.finger.hold_bar(tab, :pip, [5, 8], finger: 2)
   for finger in [1, 2] { tab.finger_up(finger: finger) }
   expect departures(tab) == ["7:04", "7:03"]
 }
 
 type Control = brunos_bar | pips_bar | town
 
-fn slide(tab: BrowserTab, control: Control, finger: Int) {
-  minute_width = tab.bounding_box("Bruno leaves at").width / 16.0
-  (target, from, to, y) = match control {
-    :brunos_bar => (track(:bruno), 3.5 * minute_width, 5.5 * minute_width, 10.0)
-    :pips_bar => (track(:pip), 5.5 * minute_width, 8.5 * minute_width, 10.0)
-    :town => (css("#town"), 270.0, 330.0, 230.0)
+fn hold(tab: BrowserTab, control: Control, finger: Int) {
+  match control {
+    :brunos_bar => Pointer.finger.hold_bar(tab, :bruno, [3, 5], finger: finger)
+    :pips_bar => Pointer.finger.hold_bar(tab, :pip, [5, 8], finger: finger)
+    :town => {
+      tab.finger_down(css("#town"), 270.0, 230.0, finger: finger)
+      tab.finger_move(css("#town"), 330.0, 230.0, finger: finger)
+    }
   }
-
-  tab.finger_down(target, from, y, finger: finger)
-  tab.finger_move(target, to, y, finger: finger)
 }
 
 // A drag on the map is abandoned if a bar is slid meanwhile, or if it's interrupted.
@@ -125,8 +115,8 @@ test "whatever two fingers hold and however they end, each bar stays where it wa
   (first, second) = (each(Control.all), each(Control.all))
   if first == second { return }
   tab = open_tab("/")
-  slide(tab, first, 1)
-  slide(tab, second, 2)
+  hold(tab, first, 1)
+  hold(tab, second, 2)
   (lifted, is_interrupted) = each((1, false), (2, false), (1, true), (2, true))
   tab.finger_up(finger: lifted)
   if is_interrupted { tab.cancel_touch() } else { tab.finger_up(finger: 3 - lifted) }

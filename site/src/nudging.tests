@@ -1,8 +1,7 @@
 import test_tabs { BrowserTab, css }
 import ./player {
-  Silent, arrange, choose, click_tile, marks, nudge_in, open_morning, pinned, plans_win,
+  Pointer, Silent, arrange, choose, click_tile, marks, nudge_in, open_morning, pinned, plans_win,
   play_through, show_nudge, skip_through, start_drag, stops, take_nudge, tile, times, toggle_pin,
-  track,
 }
 import ./rules/solutions { move }
 import ./sound/speaker { Speaker }
@@ -137,9 +136,7 @@ test "a refused stop leaves a nudge, and a drag ends it before the stop is put d
 
 test "a nudge that's asked for while a bar is held goes by where the bar has got to" {
   tab = open_morning(1)
-  minute_width = tab.bounding_box("Pip leaves at").width / 16.0
-  tab.finger_down(track(:pip), 5.5 * minute_width, 10.0)
-  tab.finger_move(track(:pip), 8.5 * minute_width, 10.0)
+  Pointer.finger.hold_bar(tab, :pip, [5, 8])
   tab.press_in("Nudge", "enter")
   tab.finger_up()
   expect nudge_in(tab) == [plans_win] and times(tab, :pip) == "7:03 to 7:13"

@@ -1,7 +1,7 @@
 import test_tabs { BrowserTab, becomes_true, css, wait }
 import ./player {
-  Silent, arrange, choose, chosen, click_tile, flags, is_nudged, marks, open_morning, pinned,
-  plans_win, play_through, point, press_keys, times, toggle_pin, track,
+  Pointer, Silent, arrange, choose, chosen, click_tile, flags, is_nudged, marks, open_morning, over,
+  pinned, plans_win, play_through, point, press_keys, times, toggle_pin, track, track_y,
 }
 import ./rules/solutions { move }
 import ./sound/speaker { Speaker }
@@ -42,24 +42,15 @@ test "a pinned walker can be chosen, but no click, drag or key changes a stop" {
   expect times(tab, :pip) == "7:00 to 7:10"
 }
 
-fn drag_bar(tab: BrowserTab, name: Str, from: F64, to: F64) {
-  track = css("li.person-{name} .track")
-  minute_width = tab.bounding_box(track).width / 16.0
-  tab.point_at(track, from * minute_width, 10.0)
-  tab.pointer_down()
-  tab.point_at(track, to * minute_width, 10.0)
-  tab.pointer_up()
-}
-
 test "a pinned bar chooses its walker and doesn't slide, and the others still do" {
   tab = open_morning(1)
   arrange(tab, [move(:pip, 0, [(8, 5)]), move(:bruno, 0, [])])
   toggle_pin(tab, :pip)
-  drag_bar(tab, "pip", 7.5, 10.5)
+  Pointer.mouse.drag_bar(tab, :pip, [7, 10])
   tab.press("right")
   expect tab.is_disabled("Pip leaves at") and times(tab, :pip) == "7:00 to 7:14"
   expect chosen(tab) == "Pip"
-  drag_bar(tab, "bruno", 3.5, 5.5)
+  Pointer.mouse.drag_bar(tab, :bruno, [3, 5])
   expect times(tab, :bruno) == "7:02 to 7:08"
 }
 
@@ -115,9 +106,8 @@ test "pinning, and undoing it, leave a morning playing, and a win's tunes and ma
 
 test "a pin keeps a bar where another finger has slid it, and puts back a stop that's held" {
   tab = open_morning(1)
-  minute_width = tab.bounding_box("Bruno leaves at").width / 16.0
   (target, from, to, y, expected) = each(
-    (css("li.person-bruno .track"), 3.5 * minute_width, 5.5 * minute_width, 10.0, "7:02 to 7:08"),
+    (track(:bruno), over(tab, 3), over(tab, 5), track_y, "7:02 to 7:08"),
     (css("#town"), 390.0, 450.0, 230.0, "7:00 to 7:06"),
   )
 
@@ -141,10 +131,7 @@ test "a finger can pin a walk on a small phone" {
 test "undoing a pin leaves a morning playing, after a bar has been slid away and back" {
   tab = open_morning(1)
   toggle_pin(tab, :bruno)
-  minute_width = tab.bounding_box(track(:pip)).width / 16.0
-  tab.point_at(track(:pip), 5.5 * minute_width, 10.0)
-  tab.pointer_down()
-  for minutes in [6.5, 5.5] { tab.point_at(track(:pip), minutes * minute_width, 10.0) }
+  Pointer.mouse.hold_bar(tab, :pip, [5, 6, 5])
   is_still_held = each(false, true)
   if not is_still_held { tab.pointer_up() }
   for key in ["p", "ctrl+z"] { tab.press(key) }

@@ -174,19 +174,47 @@ pub fn Pointer.open(self, number: Int) -> BrowserTab {
   if self == :mouse { open_morning(number) } else { open_on_phone(number) }
 }
 
-pub fn Pointer.press(self, tab: BrowserTab, target: Str, x: F64, y: F64) {
+pub fn Pointer.press(self, tab: BrowserTab, target: Str, x: F64, y: F64, finger: Int = 1) {
   if self == :finger {
-    tab.finger_down(target, x, y)
+    tab.finger_down(target, x, y, finger: finger)
   } else {
     tab.point_at(target, x, y)
     tab.pointer_down()
   }
 }
 
-pub fn Pointer.move(self, tab: BrowserTab, target: Str, x: F64, y: F64) {
-  if self == :finger { tab.finger_move(target, x, y) } else { tab.point_at(target, x, y) }
+pub fn Pointer.move(self, tab: BrowserTab, target: Str, x: F64, y: F64, finger: Int = 1) {
+  if self == :finger { tab.finger_move(target, x, y, finger: finger) } else { tab.point_at(target, x, y) }
 }
 
 pub fn Pointer.lift(self, tab: BrowserTab) {
   if self == :finger { tab.finger_up() } else { tab.pointer_up() }
+}
+
+// Every track has room for all of the clock's minutes, from 0 to its last.
+pub fn minute_width(tab: BrowserTab) -> F64 {
+  last_minute = tab.attribute("Clock", "max")?.to_float() else panic("the clock has an end")
+  tab.bounding_box("Bruno leaves at").width / (last_minute + 1.0)
+}
+
+// The middle of a minute, in pixels along a track.
+pub fn over(tab: BrowserTab, minute: Int) -> F64 { (F64(minute) + 0.5) * minute_width(tab) }
+
+// How many pixels below a track's top it's pressed.
+pub const track_y = 12.0
+
+// Presses this walker's track over the first of these minutes, and goes over the rest.
+pub fn Pointer.hold_bar(self, tab: BrowserTab, person: Person, minutes: [Int], finger: Int = 1) {
+  @press(tab, track(person), over(tab, minutes[0]), track_y, finger: finger)
+  for minute in minutes[1..] { @move_over(tab, person, minute, finger: finger) }
+}
+
+pub fn Pointer.move_over(self, tab: BrowserTab, person: Person, minute: Int, finger: Int = 1) {
+  @move(tab, track(person), over(tab, minute), track_y, finger: finger)
+}
+
+// With just one minute, this is a click or a tap.
+pub fn Pointer.drag_bar(self, tab: BrowserTab, person: Person, minutes: [Int]) {
+  @hold_bar(tab, person, minutes)
+  @lift(tab)
 }

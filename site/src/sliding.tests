@@ -2,18 +2,13 @@
 import random
 import test_tabs { BrowserTab, css }
 import ./player {
-  Pointer, Silent, belongings, choose, chosen, nudge_in, open_morning, open_on_phone, plans_win,
-  point, scroll_until, show_nudge, times, toggle_pin, track,
+  Pointer, Silent, belongings, choose, chosen, minute_width, nudge_in, open_morning, open_on_phone,
+  over, plans_win, point, scroll_until, show_nudge, times, toggle_pin, track, track_y,
 }
 import ./rules/person { Person }
 import ./sound/speaker { Speaker }
 
 with test_tabs, Speaker = Silent {}
-
-// The middle of a minute, in pixels along a track.
-fn over(tab: BrowserTab, minute: Int) -> F64 {
-  tab.bounding_box(track(:bruno)).width * (F64(minute) + 0.5) / 16.0
-}
 
 test "a swipe up from a bar or its track scrolls the page, and leaves the walk and the nudge" {
   tab = open_on_phone(1)
@@ -65,13 +60,6 @@ test "no swipe that scrolls changes anything, wherever it starts and however it 
   }
 }
 
-// Presses Pip's track over the first of these minutes, goes over the rest, and lets go.
-fn stroke(tab: BrowserTab, pointer: Pointer, minutes: [Int]) {
-  pointer.press(tab, track(:pip), over(tab, minutes[0]), 12.0)
-  for minute in minutes[1..] { pointer.move(tab, track(:pip), over(tab, minute), 12.0) }
-  pointer.lift(tab)
-}
-
 test "a bar moves as far as the pointer, wherever it's held, as one step to undo" {
   pointer = each(Pointer.all)
   tab = pointer.open(1)
@@ -81,7 +69,7 @@ test "a bar moves as far as the pointer, wherever it's held, as one step to undo
     (4, 5, "7:04 to 7:14"),
     (4, 15, "7:05 to 7:15"),
   ] {
-    stroke(tab, pointer, [from, to])
+    pointer.drag_bar(tab, :pip, [from, to])
     expect times(tab, :pip) == expected
     tab.click("Undo")
     expect times(tab, :pip) == "7:03 to 7:13"
@@ -95,26 +83,26 @@ test "a click on a bar only chooses its walker, and one on the empty track moves
   for control in ["Nudge", "Play the morning"] { tab.press_in(control, "enter") }
   for minute in [4, 12] {
     choose(tab, :bruno)
-    stroke(tab, pointer, [minute])
+    pointer.drag_bar(tab, :pip, [minute])
     expect chosen(tab) == "Pip" and times(tab, :pip) == "7:03 to 7:13"
     expect tab.is_visible("Pause") and nudge_in(tab).size == 1
   }
 
-  stroke(tab, pointer, [15])
+  pointer.drag_bar(tab, :pip, [15])
   expect times(tab, :pip) == "7:05 to 7:15"
   toggle_pin(tab, :pip)
-  stroke(tab, pointer, [10, 7])
+  pointer.drag_bar(tab, :pip, [10, 7])
   choose(tab, :bruno)
-  stroke(tab, pointer, [0])
+  pointer.drag_bar(tab, :pip, [0])
   expect chosen(tab) == "Pip" and times(tab, :pip) == "7:05 to 7:15"
 }
 
 test "the keys go on from a bar that's been clicked or dragged" {
   tab = open_morning(1)
-  stroke(tab, :mouse, [5])
+  Pointer.mouse.drag_bar(tab, :pip, [5])
   tab.press("right")
   expect times(tab, :pip) == "7:01 to 7:11"
-  stroke(tab, :mouse, [6, 8])
+  Pointer.mouse.drag_bar(tab, :pip, [6, 8])
   tab.press("right")
   expect times(tab, :pip) == "7:04 to 7:14"
 }
@@ -126,23 +114,22 @@ fn departure(tab: BrowserTab, person: Person) -> Int {
 test "wherever a bar is held and wherever it's taken, it's as far on as the pointer, if that fits" {
   set_time_limit(3m)
   pointer = each(Pointer.all)
-  (number, minutes, person, duration) = each((1, 16, Person.pip, 10), (5, 14, Person.wanda, 5))
+  (number, deadline, person, duration) = each((1, 15, Person.pip, 10), (5, 13, Person.wanda, 5))
   tab = pointer.open(number)
   scroll_until(tab, track(person), 400.0)
-  width = tab.bounding_box(track(person)).width
-  minute_width = width / F64(minutes)
+  (width, minute) = (tab.bounding_box(track(person)).width, minute_width(tab))
   var dice = random.new(number)
   for _ in 0..8 {
     before = departure(tab, person)
-    start = (F64(before) + 0.1 + dice.float() * (F64(duration) + 0.8)) * minute_width
-    pointer.press(tab, track(person), start, 12.0)
+    start = (F64(before) + 0.1 + dice.float() * (F64(duration) + 0.8)) * minute
+    pointer.press(tab, track(person), start, track_y)
     var expected = before, is_sliding = pointer == :mouse
     for _ in 0..=dice.below(3) {
-      reach = [1.0, 6.0][dice.below(2)] * minute_width
+      reach = [1.0, 6.0][dice.below(2)] * minute
       x = (start + (2.0 * dice.float() - 1.0) * reach).clamp(0.0, width)
-      pointer.move(tab, track(person), x, 12.0)
-      wanted = F64(before) + (x - start) / minute_width
-      expected = wanted.round().to_int_clamped(0, minutes - 1 - duration)
+      pointer.move(tab, track(person), x, track_y)
+      wanted = F64(before) + (x - start) / minute
+      expected = wanted.round().to_int_clamped(0, deadline - duration)
       if (x - start).abs() > 15.0 { is_sliding = true }
       if is_sliding { expect departure(tab, person) == expected }
     }
@@ -158,13 +145,12 @@ test "wherever a bar is held and wherever it's taken, it's as far on as the poin
 
 test "a held bar never moves against the pointer, even after something else has moved it" {
   tab = open_morning(1)
-  stroke(tab, :mouse, [5])
-  Pointer.mouse.press(tab, track(:pip), over(tab, 5), 12.0)
-  Pointer.mouse.move(tab, track(:pip), over(tab, 9), 12.0)
+  Pointer.mouse.drag_bar(tab, :pip, [5])
+  Pointer.mouse.hold_bar(tab, :pip, [5, 9])
   expect departure(tab, :pip) == 4
   open_morning(1).type("Pip leaves at", "1")
   expect departure(tab, :pip) == 1
-  Pointer.mouse.move(tab, track(:pip), over(tab, 8), 12.0)
+  Pointer.mouse.move_over(tab, :pip, 8)
   expect departure(tab, :pip) == 0
 }
 
@@ -173,7 +159,7 @@ test "turning the wheel moves no bar, even one that's held" {
   tab.resize(360, 740)
   tab.type("Pip leaves at", "3")
   scroll_until(tab, track(:pip), 600.0)
-  Pointer.mouse.press(tab, track(:pip), over(tab, 12), 12.0)
+  Pointer.mouse.hold_bar(tab, :pip, [12])
   scroll_until(tab, track(:pip), 500.0)
   expect tab.bounding_box(track(:pip)).y < 550.0
   tab.pointer_up()
@@ -183,9 +169,7 @@ test "turning the wheel moves no bar, even one that's held" {
 test "a drag from the empty track brings the bar there and takes it on, as one step to undo" {
   pointer = each(Pointer.all)
   tab = pointer.open(1)
-  pointer.press(tab, track(:bruno), over(tab, 11), 12.0)
-  pointer.move(tab, track(:bruno), over(tab, 8), 12.0)
-  pointer.lift(tab)
+  pointer.drag_bar(tab, :bruno, [11, 8])
   expect times(tab, :bruno) == "7:05 to 7:11"
   tab.click("Undo")
   expect times(tab, :bruno) == "7:00 to 7:06" and tab.is_disabled("Undo")
@@ -193,13 +177,12 @@ test "a drag from the empty track brings the bar there and takes it on, as one s
 
 test "a held bar goes on from where Undo has put it, as a new step" {
   tab = open_morning(1)
-  stroke(tab, :mouse, [5, 8])
-  Pointer.mouse.press(tab, track(:pip), over(tab, 8), 12.0)
-  Pointer.mouse.move(tab, track(:pip), over(tab, 10), 12.0)
+  Pointer.mouse.drag_bar(tab, :pip, [5, 8])
+  Pointer.mouse.hold_bar(tab, :pip, [8, 10])
   expect times(tab, :pip) == "7:05 to 7:15"
   tab.press("ctrl+z")
   expect times(tab, :pip) == "7:00 to 7:10"
-  Pointer.mouse.move(tab, track(:pip), over(tab, 11), 12.0)
+  Pointer.mouse.move_over(tab, :pip, 11)
   tab.pointer_up()
   expect times(tab, :pip) == "7:01 to 7:11" and tab.is_disabled("Redo")
   tab.click("Undo")
@@ -208,7 +191,7 @@ test "a held bar goes on from where Undo has put it, as a new step" {
 
 test "the right mouse button does nothing on a track or a street" {
   tab = open_morning(1)
-  tab.point_at(track(:pip), over(tab, 15), 12.0)
+  tab.point_at(track(:pip), over(tab, 15), track_y)
   tab.right_click(track(:pip))
   point(tab, 7, 3)
   tab.right_click(css("#town"))

@@ -1,10 +1,7 @@
 // In the first morning, Bruno walks from (1, 1) to (5, 3), which takes six of the 15 minutes.
 import random
 import test_tabs { css, open_tab }
-import ./player {
-  Silent, arrange, choose, chosen, click_tile, flags, is_nudged, nudge_in, open_morning, open_saved,
-  plans_win, point, press_keys, save_in, show_nudge, start_drag, stops, tile, times,
-}
+import ./player { Silent, arrange, choose, chosen, click_tile, flags, is_nudged, nudge_in, open_morning, open_saved, plans_win, point, press_keys, save_in, show_nudge, start_drag, stops, tile, times }
 import ./rules/puzzles
 import ./rules/solutions
 import ./rules/town { Spot }

@@ -1,5 +1,7 @@
 import test_tabs { BrowserTab, css, wait }
-import ../player { arrange, choose, chosen, flags, nudge_in, open_morning, show_nudge, tile, times }
+import ../player {
+  arrange, choose, chosen, flags, minute_width, nudge_in, open_morning, show_nudge, tile, times,
+}
 import ../rules/solutions { move }
 
 with test_tabs
@@ -36,9 +38,8 @@ test "the suggested bar spans its own minutes, and a finger can take the nudge o
   for control in ["Nudge", "Show me"] { tab.tap(control) }
   expect not tab.overflows_horizontally(css("html, .timetable"))
   (bar, suggested) = (tab.bounding_box("Pip leaves at"), tab.bounding_box(css(".suggested-bar")))
-  minute_width = bar.width / 16.0
-  expect (suggested.x - bar.x - 3.0 * minute_width).abs() < 0.5
-  expect (suggested.width - 11.0 * minute_width).abs() < 0.5
+  expect (suggested.x - bar.x - 3.0 * minute_width(tab)).abs() < 0.5
+  expect (suggested.width - 11.0 * minute_width(tab)).abs() < 0.5
   expect tab.count(css(".suggested-stop")) == 0
 
   // The test scrolls each button to the same place, where a tap at once would be a double press.

@@ -1,5 +1,5 @@
 import test_tabs { css }
-import ../player { arrange, choose, chosen, open_morning, times, track }
+import ../player { Pointer, arrange, choose, chosen, minute_width, open_morning, over, times }
 import ../rules/puzzles
 import ../rules/solutions { move }
 
@@ -25,13 +25,13 @@ test "Coco's and Viola's rows mark when and from whom they learn, under the same
   tab.resize(each(320, 1280), 740)
   bar = tab.bounding_box("Bruno leaves at")
   for (learner, label, minute) in [
-    ("coco", "Hears Bruno at 7:07", 7.0),
-    ("viola", "Hears Sam at 7:13", 13.0),
+    ("coco", "Hears Bruno at 7:07", 7),
+    ("viola", "Hears Sam at 7:13", 13),
   ] {
     mark = css(".timetable li.person-{learner} .lesson")
     expect tab.name_of(mark) == label
     box = tab.bounding_box(mark)
-    expect (box.x + box.width / 2.0 - bar.x - bar.width * (minute + 0.5) / 14.0).abs() < 0.5
+    expect (box.x + box.width / 2.0 - bar.x - over(tab, minute)).abs() < 0.5
   }
 
   expect tab.count(css("li.person-coco .lesson .person-bruno, li.person-viola .lesson .person-sam"))
@@ -63,11 +63,8 @@ test "choosing someone, and then a morning that they aren't in, goes back to Bru
 test "a finger can pick a minute of the longest morning, on a small phone" {
   tab = open_morning(9)
   tab.resize(each(320, 360), 740)
-  minute_width = tab.bounding_box("Bruno leaves at").width / 17.0
-  expect minute_width >= 12.0
-  tab.finger_down(track(:bruno), 5.0 * minute_width, 10.0)
-  tab.finger_move(track(:bruno), 8.0 * minute_width, 10.0)
-  tab.finger_up()
+  expect minute_width(tab) >= 12.0
+  Pointer.finger.drag_bar(tab, :bruno, [5, 8])
   expect times(tab, :bruno) == "7:03 to 7:12"
 }
 
