@@ -1,5 +1,7 @@
 import test_tabs { BrowserTab, css, wait }
-import ./player { Pointer, Silent, belongings, chosen, clock, flags, scroll_until, show_nudge, skip_through, times }
+import ./player {
+  Pointer, Silent, belongings, chosen, clock, flags, scroll_until, show_nudge, skip_through, times,
+}
 import ./sound/speaker { Speaker }
 
 with test_tabs, Speaker = Silent {}

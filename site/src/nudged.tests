@@ -1,6 +1,9 @@
 // A morning's being nudged, through Undo, reloads and other tabs, and what a win earns then.
 import test_tabs { css }
-import ./player { Silent, is_nudged, marks, miss, nudge_in, open_morning, play_through, receive, show_nudge, skip_through, take_nudge, times }
+import ./player {
+  Silent, is_nudged, marks, miss, nudge_in, open_morning, play_through, receive, show_nudge,
+  skip_through, take_nudge, times,
+}
 import ./rules/puzzles
 import ./sound/speaker { Speaker }
 

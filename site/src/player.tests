@@ -184,7 +184,11 @@ pub fn Pointer.press(self, tab: BrowserTab, target: Str, x: F64, y: F64, finger:
 }
 
 pub fn Pointer.move(self, tab: BrowserTab, target: Str, x: F64, y: F64, finger: Int = 1) {
-  if self == :finger { tab.finger_move(target, x, y, finger: finger) } else { tab.point_at(target, x, y) }
+  if self == :finger {
+    tab.finger_move(target, x, y, finger: finger)
+  } else {
+    tab.point_at(target, x, y)
+  }
 }
 
 pub fn Pointer.lift(self, tab: BrowserTab) {

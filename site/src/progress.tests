@@ -1,6 +1,9 @@
 import random
 import test_tabs { BrowserTab, css, open_tab }
-import ./player { Silent, click_tile, departures, marks, miss, open_morning, open_saved, play_through, receive, skip_through, times }
+import ./player {
+  Silent, click_tile, departures, marks, miss, open_morning, open_saved, play_through, receive,
+  skip_through, times,
+}
 import ./sound/speaker { Speaker }
 
 with test_tabs, Speaker = Silent {}

@@ -1,7 +1,10 @@
 // Pins through reloads, and among tabs.
 import random
 import test_tabs { css, open_tab }
-import ./player { Silent, is_nudged, marks, miss, nudge_in, open_morning, open_saved, pinned, show_nudge, times, toggle_pin }
+import ./player {
+  Silent, is_nudged, marks, miss, nudge_in, open_morning, open_saved, pinned, show_nudge, times,
+  toggle_pin,
+}
 import ./rules/person { Person }
 import ./sound/speaker { Speaker }
 

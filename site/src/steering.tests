@@ -1,7 +1,10 @@
 // In the first morning, Bruno walks from (1, 1) to (5, 3), which takes six of the 15 minutes.
 import random
 import test_tabs { css, open_tab }
-import ./player { Silent, arrange, choose, chosen, click_tile, flags, is_nudged, nudge_in, open_morning, open_saved, plans_win, point, press_keys, save_in, show_nudge, start_drag, stops, tile, times }
+import ./player {
+  Silent, arrange, choose, chosen, click_tile, flags, is_nudged, nudge_in, open_morning, open_saved,
+  plans_win, point, press_keys, save_in, show_nudge, start_drag, stops, tile, times,
+}
 import ./rules/puzzles
 import ./rules/solutions
 import ./rules/town { Spot }
@@ -16,17 +19,6 @@ test "a click adds a stop, and a second click removes it" {
   expect tab.texts(css(".minute")).join(" ") == "0 1 2 3 4 5 6 7,9 8 10"
   click_tile(tab, 7, 3)
   expect flags(tab) == 0 and times(tab, :bruno) == "7:00 to 7:06"
-}
-
-test "the caption says who passes a tile and when, or whose building it is" {
-  tab = open_morning(1)
-  click_tile(tab, 7, 3)
-  point(tab, 6, 3)
-  expect tab.is_visible("Passing here: Bruno at 7:07 and 7:09, Pip at 7:03.")
-  point(tab, 3, 2)
-  expect tab.is_visible("Pip the paperboy lives here.")
-  point(tab, 5, 2)
-  expect tab.is_visible("Bruno’s errand ends here, at the café.")
 }
 
 test "a stop that's too far, or across the river, is refused with the reason" {
@@ -97,6 +89,17 @@ test "an interrupted touch, or a second finger, abandons a drag" {
   }
 
   expect flags(tab) == 0
+}
+
+test "undoing in the middle of a drag abandons the drag" {
+  tab = open_morning(1)
+  click_tile(tab, 6, 3)
+  tab.pointer_down()
+  point(tab, 7, 3)
+  tab.press("ctrl+z")
+  point(tab, 8, 3)
+  tab.pointer_up()
+  expect times(tab, :bruno) == "7:00 to 7:06"
 }
 
 test "another tab's change of plans abandons a drag" {

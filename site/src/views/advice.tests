@@ -3,6 +3,17 @@ import ../player { open_morning, stops, tile, times }
 
 with test_tabs
 
+test "hints come one person at a time, and start over for another morning" {
+  tab = open_morning(4)
+  tab.click("Hint")
+  expect tab.texts(css(".hint p")) == ["Try Bruno → Wanda → …"]
+  tab.click("Hint")
+  expect tab.texts(css(".hint p")) == ["Try Bruno → Wanda → Pip → Viola"]
+  expect tab.is_disabled("Hint")
+  tab.click("Morning 1")
+  expect tab.texts(css(".hint")) == ["Hint Nudge"] and tab.is_enabled("Hint")
+}
+
 fn is_on_screen(tab: BrowserTab, target: Str, height: Int) -> Bool {
   box = tab.bounding_box(target)
   0.0 <= box.y and box.y + box.height <= F64(height)

@@ -60,14 +60,6 @@ test "the map and the timetable mark where and when a tune is passed on" {
   expect tab.name_of(css(".timetable .person-pip .lesson")) == "Hears Bruno at 7:03"
 }
 
-// Otto and Pip start three tiles apart, and walk toward each other.
-test "the timetable's mark is at the minute of hearing, and shows the whistler" {
-  tab = open_morning(3)
-  style = tab.attribute(css(".timetable .person-pip .lesson"), "style") else ""
-  expect style.replace(" ", "").replace(";", "") == "--at:1"
-  expect tab.count(css(".timetable .person-pip .lesson .person-otto")) == 1
-}
-
 test "the tree shows who led the melody astray, and plays each version" {
   tab = open_morning(4)
   skip_through(tab)

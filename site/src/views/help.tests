@@ -3,17 +3,6 @@ import ../player { open_morning }
 
 with test_tabs
 
-test "hints come one person at a time, and start over for another morning" {
-  tab = open_morning(4)
-  tab.click("Hint")
-  expect tab.texts(css(".hint p")) == ["Try Bruno → Wanda → …"]
-  tab.click("Hint")
-  expect tab.texts(css(".hint p")) == ["Try Bruno → Wanda → Pip → Viola"]
-  expect tab.is_disabled("Hint")
-  tab.click("Morning 1")
-  expect tab.texts(css(".hint")) == ["Hint Nudge"] and tab.is_enabled("Hint")
-}
-
 test "the three steps are in the errands of the first two mornings only" {
   tab = open_morning(1)
   steps: List<Text> = ["Plan.", "Meet.", "Listen."]

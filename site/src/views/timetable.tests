@@ -1,5 +1,5 @@
 import test_tabs { css }
-import ../player { Pointer, arrange, choose, chosen, minute_width, open_morning, over, times }
+import ../player { arrange, choose, chosen, open_morning, over }
 import ../rules/puzzles
 import ../rules/solutions { move }
 
@@ -16,6 +16,14 @@ test "everyone is listed with their habit and their times" {
     "Viola the pianist Keeps every note Listens at her window",
   ]
   expect tab.is_visible("All done by 7:13")
+}
+
+// Otto and Pip start three tiles apart, and walk toward each other.
+test "the timetable's mark is at the minute of hearing, and shows the whistler" {
+  tab = open_morning(3)
+  style = tab.attribute(css(".timetable .person-pip .lesson"), "style") else ""
+  expect style.replace(" ", "").replace(";", "") == "--at:1"
+  expect tab.count(css(".timetable .person-pip .lesson .person-otto")) == 1
 }
 
 test "Coco's and Viola's rows mark when and from whom they learn, under the same minute of a bar" {
@@ -58,14 +66,6 @@ test "choosing someone, and then a morning that they aren't in, goes back to Bru
   choose(tab, :flora)
   tab.click("Morning 1")
   expect chosen(tab) == "Bruno"
-}
-
-test "a finger can pick a minute of the longest morning, on a small phone" {
-  tab = open_morning(9)
-  tab.resize(each(320, 360), 740)
-  expect minute_width(tab) >= 12.0
-  Pointer.finger.drag_bar(tab, :bruno, [5, 8])
-  expect times(tab, :bruno) == "7:03 to 7:12"
 }
 
 // Phones, tablets and desktops, with both sides of each width at which the layout changes.

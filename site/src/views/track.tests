@@ -1,12 +1,12 @@
-// The bars under a mouse and a finger. The first morning's tracks are 16 minutes long.
+// Sliding the bars, by a mouse and by fingers.
 import random
-import test_tabs { BrowserTab, css }
-import ./player {
-  Pointer, Silent, belongings, choose, chosen, minute_width, nudge_in, open_morning, open_on_phone,
-  over, plans_win, point, scroll_until, show_nudge, times, toggle_pin, track, track_y,
+import test_tabs { BrowserTab, css, open_tab }
+import ../player {
+  Pointer, Silent, belongings, choose, chosen, departures, flags, minute_width, nudge_in,
+  open_morning, open_on_phone, over, plans_win, point, scroll_until, show_nudge, times, toggle_pin,
+  track, track_y,
 }
-import ./rules/person { Person }
-import ./sound/speaker { Speaker }
+import ../sound/speaker { Speaker }
 
 with test_tabs, Speaker = Silent {}
 
@@ -197,4 +197,72 @@ test "the right mouse button does nothing on a track or a street" {
   tab.right_click(css("#town"))
   expect tab.texts(css(".times")) == ["7:00 to 7:06", "7:00 to 7:10"]
   expect chosen(tab) == "Bruno" and tab.is_disabled("Undo")
+}
+
+test "dragging a bar along the morning is one step to undo" {
+  tab = open_morning(1)
+  Pointer.mouse.hold_bar(tab, :bruno, [3, 4, 5, 7])
+  expect times(tab, :bruno) == "7:04 to 7:10"
+  tab.pointer_up()
+  tab.click("Undo")
+  expect times(tab, :bruno) == "7:00 to 7:06" and tab.is_disabled("Undo")
+}
+
+test "a finger can pick a minute of the longest morning, on a small phone" {
+  tab = open_morning(9)
+  tab.resize(each(320, 360), 740)
+  expect minute_width(tab) >= 12.0
+  Pointer.finger.drag_bar(tab, :bruno, [5, 8])
+  expect times(tab, :bruno) == "7:03 to 7:12"
+}
+
+test "a bar stays where an interrupted touch left it, through later changes and a reload" {
+  tab = open_morning(1)
+  Pointer.finger.hold_bar(tab, :bruno, [3, 7])
+  tab.cancel_touch()
+  expect times(tab, :bruno) == "7:04 to 7:10"
+  tab.type("Pip leaves at", "1")
+  tab.reload()
+  expect times(tab, :bruno) == "7:04 to 7:10"
+}
+
+test "two fingers can slide two bars at once" {
+  tab = open_morning(1)
+  Pointer.finger.hold_bar(tab, :bruno, [3, 7])
+  Pointer.finger.hold_bar(tab, :pip, [5, 8], finger: 2)
+  for finger in [1, 2] { tab.finger_up(finger: finger) }
+  expect departures(tab) == ["7:04", "7:03"]
+}
+
+type Control = brunos_bar | pips_bar | town
+
+fn hold(tab: BrowserTab, control: Control, finger: Int) {
+  match control {
+    :brunos_bar => Pointer.finger.hold_bar(tab, :bruno, [3, 5], finger: finger)
+    :pips_bar => Pointer.finger.hold_bar(tab, :pip, [5, 8], finger: finger)
+    :town => {
+      tab.finger_down(css("#town"), 270.0, 230.0, finger: finger)
+      tab.finger_move(css("#town"), 330.0, 230.0, finger: finger)
+    }
+  }
+}
+
+// A drag on the map is abandoned if a bar is slid meanwhile, or if it's interrupted.
+test "whatever two fingers hold and however they end, each bar stays where it was slid" {
+  set_time_limit(2m)
+  (first, second) = (each(Control.all), each(Control.all))
+  if first == second { return }
+  tab = open_tab("/")
+  hold(tab, first, 1)
+  hold(tab, second, 2)
+  (lifted, is_interrupted) = each((1, false), (2, false), (1, true), (2, true))
+  tab.finger_up(finger: lifted)
+  if is_interrupted { tab.cancel_touch() } else { tab.finger_up(finger: 3 - lifted) }
+
+  expect flags(tab) == if second == :town and (lifted == 2 or not is_interrupted) { 1 } else { 0 }
+  tab.reload()
+  expect departures(tab) == [
+    if [first, second].has(:brunos_bar) { "7:02" } else { "7:00" },
+    if [first, second].has(:pips_bar) { "7:03" } else { "7:00" },
+  ]
 }
