@@ -5,6 +5,7 @@ import { mkdtemp, readFile, rm } from "node:fs/promises";
 import { createServer } from "node:http";
 import { tmpdir } from "node:os";
 import { extname, join } from "node:path";
+import { after } from "node:test";
 import { setTimeout as sleep } from "node:timers/promises";
 
 const contentTypes = { ".html": "text/html", ".js": "text/javascript", ".css": "text/css" };
@@ -41,8 +42,11 @@ function connect(chromium) {
   };
 }
 
-export async function startBrowser(siteFolder) {
-  const server = await serve(siteFolder);
+// Starts a browser that lasts until the script's tests end, and returns the way to open a tab in it.
+export async function startBrowser({ timeLimitMinutes }) {
+  // If anything hangs, this ends the script, and Chromium quits when its pipe closes.
+  setTimeout(() => process.exit(1), timeLimitMinutes * 60_000).unref();
+  const server = await serve(process.env.SITE);
   const profile = await mkdtemp(join(tmpdir(), "whistled-"));
 
   // It loads only our own page, and its sandbox can't start in most containers.
@@ -53,26 +57,45 @@ export async function startBrowser(siteFolder) {
   );
   const send = connect(chromium);
 
-  // `prepare` runs in the page, with `args`, before any of the page's own code.
-  async function openTab(prepare, ...args) {
+  // The page finds `save` in its storage, or nothing if that's null. `prepare` runs in the page,
+  // with `args`, before any of the page's own code.
+  async function openTab(save, prepare = () => {}, ...args) {
     const { targetId } = await send("Target.createTarget", { url: "about:blank" });
     const { sessionId } = await send("Target.attachToTarget", { targetId, flatten: true });
     const tab = new Tab((method, params) => send(method, params, sessionId));
     await tab.send("Page.enable");
-    await tab.send("Page.addScriptToEvaluateOnNewDocument", { source: callOf(prepare, args) });
+    for (const source of [callOf(store, [save]), callOf(prepare, args)]) {
+      await tab.send("Page.addScriptToEvaluateOnNewDocument", { source });
+    }
     await tab.send("Page.navigate", { url: `http://127.0.0.1:${server.address().port}/` });
     await tab.until(() => document.querySelector(".tune-card") !== null);
     return tab;
   }
 
-  async function stop() {
+  after(async () => {
     send("Browser.close");
     await once(chromium, "exit");
     server.close();
     await rm(profile, { recursive: true, maxRetries: 10 });
-  }
+  });
 
-  return { openTab, stop };
+  return { openTab };
+}
+
+// Runs in the page.
+function store(save) {
+  localStorage.clear();
+  if (save !== null) localStorage.setItem("whistled-across-town", JSON.stringify(save));
+}
+
+// Runs in the page.
+async function pressButton(label) {
+  const isIt = (it) => (it.ariaLabel ?? it.textContent) === label;
+  const button = [...document.querySelectorAll("button")].find(isIt);
+  const start = performance.now();
+  button.click();
+  for (let frames = 0; frames < 2; frames++) await new Promise(requestAnimationFrame);
+  return performance.now() - start;
 }
 
 const callOf = (code, args) => `(${code})(...${JSON.stringify(args)})`;
@@ -92,6 +115,11 @@ class Tab {
     });
     if (exceptionDetails) throw new Error(result.description);
     return result.value;
+  }
+
+  // Returns the milliseconds until the press has been drawn.
+  press(label) {
+    return this.run(pressButton, label);
   }
 
   async until(condition, ...args) {

@@ -2,21 +2,17 @@
 // Looks at the built page in a high-contrast theme. This is a script because a page test can
 // neither force colors nor read a picture.
 import assert from "node:assert/strict";
-import { after, test } from "node:test";
+import { test } from "node:test";
 import { startBrowser } from "./chromium.mjs";
 import { takePicture } from "./picture.mjs";
 
 // The least contrast that WCAG asks of a control.
 const enough = 3;
 
-// If anything hangs, this ends the script, and Chromium quits when its pipe closes.
-setTimeout(() => process.exit(1), 4 * 60_000).unref();
-const browser = await startBrowser(process.env.SITE);
-after(browser.stop);
+const browser = await startBrowser({ timeLimitMinutes: 4 });
 
 async function open(save, width) {
-  const store = (it) => localStorage.setItem("whistled-across-town", it);
-  const tab = await browser.openTab(store, JSON.stringify(save));
+  const tab = await browser.openTab(save);
   const screen = { width, height: 2000, deviceScaleFactor: 1, mobile: false };
   await tab.send("Emulation.setDeviceMetricsOverride", screen);
   return tab;
@@ -36,15 +32,6 @@ async function forceColors(tab, scheme) {
 // Runs in the page.
 function finishTransitions() {
   for (const it of document.getAnimations()) if (it instanceof CSSTransition) it.finish();
-}
-
-// Runs in the page.
-async function press(...labels) {
-  for (const label of labels) {
-    const isIt = (it) => (it.ariaLabel ?? it.textContent) === label;
-    [...document.querySelectorAll("button")].find(isIt).click();
-    for (let frames = 0; frames < 2; frames++) await new Promise(requestAnimationFrame);
-  }
 }
 
 // Runs in the page. Returns where the parts of each row of the errands are.
@@ -104,7 +91,7 @@ for (const scheme of ["light", "dark"]) {
     for (const width of [1280, 360]) {
       const tab = await open(fifthMorning, width);
       await forceColors(tab, scheme);
-      await tab.run(press, "Nudge", "Show me");
+      for (const label of ["Nudge", "Show me"]) await tab.press(label);
       const said = await tab.run(() => document.querySelector("#instruction").textContent);
       assert.equal(said, "Have Bruno leave at 7:01.");
       const expected = { chosen: "Bruno", pinned: "Flora", suggested: "Bruno" };
@@ -151,7 +138,7 @@ test("all the words and shapes of the ordinary look show in a high-contrast them
   const lost = new Set();
   for (const [save, presses] of scenes) {
     const tab = await open(save, 1280);
-    await tab.run(press, ...presses);
+    for (const label of presses) await tab.press(label);
     await tab.run(noteWhatShows);
     for (const scheme of ["light", "dark"]) {
       await forceColors(tab, scheme);

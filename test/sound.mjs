@@ -3,7 +3,7 @@
 // This is a script because a page test can't reach Web Audio's output.
 import assert from "node:assert/strict";
 import { readFileSync } from "node:fs";
-import { after, test } from "node:test";
+import { test } from "node:test";
 import { startBrowser } from "./chromium.mjs";
 import { between, loudness, peak, pitch, sampleRate } from "./ear.mjs";
 
@@ -22,16 +22,12 @@ const open = (morning) => `[role=tab]:nth-of-type(${morning})`;
 const skipThrough = (morning) => [open(morning), play, "[aria-label='Skip to the end']"];
 const winQuietly = (morning) => [0, ...skipThrough(morning), stopOrEncore];
 
-// If anything hangs, this ends the script, and Chromium quits when its pipe closes.
-setTimeout(() => process.exit(1), 5 * 60_000).unref();
-const winningSave = readFileSync("site/src/golden/winning_save.json", "utf8");
-const browser = await startBrowser(process.env.SITE);
-after(browser.stop);
+const winningSave = JSON.parse(readFileSync("site/src/golden/winning_save.json", "utf8"));
+const browser = await startBrowser({ timeLimitMinutes: 5 });
 
 // Runs in the page, and gives it a context that renders to memory. Its clock stands still during
 // each press, so a busy machine records the same samples as an idle one.
-function installRecorder(save, seconds, rate) {
-  localStorage.setItem("whistled-across-town", save);
+function installRecorder(seconds, rate) {
   const context = new OfflineAudioContext(2, seconds * rate, rate);
   const carryOn = context.resume.bind(context);
   context.resume = async () => {};
@@ -64,7 +60,7 @@ function installRecorder(save, seconds, rate) {
 // Each press is a time, followed by the selectors of what to click then. `shown` has the notes
 // that the family tree ends up showing, by each person's name.
 async function record(seconds, ...presses) {
-  const tab = await browser.openTab(installRecorder, winningSave, seconds, sampleRate);
+  const tab = await browser.openTab(winningSave, installRecorder, seconds, sampleRate);
   const [left, right] = (await tab.run((it) => window.record(it), presses)).map(
     (text) => new Float32Array(new Uint8Array(Buffer.from(text, "base64")).buffer),
   );
@@ -178,7 +174,6 @@ test("a whistle comes from the whistler's side of town", async () => {
 
 // Runs in the page, and puts a meter in place of a real context's loudspeaker.
 function installMeter() {
-  localStorage.clear();
   Object.defineProperty(AudioContext.prototype, "destination", {
     get() {
       return (window.meter ??= new AnalyserNode(this));
@@ -195,7 +190,7 @@ async function soundsWhenPressed(selector, threshold) {
 }
 
 test("a real audio context sounds, and wakes after a phone has suspended it", async () => {
-  const tab = await browser.openTab(installMeter);
+  const tab = await browser.openTab(null, installMeter);
   await tab.until(soundsWhenPressed, firstTune, audible);
   await tab.run(() => window.meter.context.suspend());
   await tab.until(soundsWhenPressed, firstTune, audible);
