@@ -5,65 +5,50 @@ import ./rules/errand { Refusal }
 import ./rules/grip { Grip }
 import ./rules/town { Spot, all_spots }
 
-pub type Hand = pointer(id: Int) | keys
+type Hand = pointer(id: Int) | keys
 
 // `refusal` is why the stop couldn't follow the cursor to the last street that it was over.
-data Drag { hand: Hand, grip: Grip, has_moved: Bool = false, refusal: Refusal? = none }
+data HeldStop { hand: Hand, grip: Grip, has_moved: Bool = false, refusal: Refusal? = none }
 
-var drag: Drag? = none
+var held: HeldStop? = none
 
-pub live is_holding_stop = @drag is not none
-pub live is_held_by_keys = @drag?.hand == :keys
+pub live is_holding_stop = @held is not none
+pub live is_held_by_keys = @held?.hand == :keys
 
 // The tile that the pointer is over, or that the arrow keys have reached.
 pub var cursor: Spot? = none
 
-fn is_held_by_other(hand: Hand) -> Bool { @drag is some(held) and held.hand != hand }
+pub fn press_pointer(id: Int, spot: Spot) { pick_up(:pointer(id), spot) }
 
-pub fn press(hand: Hand, spot: Spot) {
-  // A second finger means a pinch, and not a change to the walk.
-  if is_held_by_other(hand) {
-    escape()
-    return
-  }
+pub fn move_pointer(id: Int, spot: Spot) { move_cursor(:pointer(id), spot) }
 
-  game.end_drag(:map_pressed)
-  @cursor = spot
-  grip = Grip.at(game.schedule, game.selected, spot) else {
-    select_owner(spot)
-    return
-  }
-
-  if game.pins.has(grip.person) {
-    toasts.show("{grip.person.title}’s walk is pinned.", kind: :warning)
-    return
-  }
-
-  @drag = Drag { hand, grip }
+// A pointer that has been over no other street has clicked.
+pub fn lift_pointer(id: Int) {
+  stop = let_go(:pointer(id)) else return
+  if stop.has_moved { put_down(stop) } else { add_or_remove(stop.grip) }
 }
 
-pub fn move(hand: Hand, spot: Spot) {
-  if @cursor == spot or is_held_by_other(hand) { return }
-  @cursor = spot
-  held = @drag else return
-
-  // A finger that slips off the edge of a street has still only tapped it.
-  if not game.puzzle.setting.town.is_street(spot) { return }
-  @drag = Drag { ..held, has_moved: true, refusal: none }
-  game.try_out(held.grip.person, held.grip.dropped_at(spot)) catch refusal {
-    @drag = Drag { ..held, has_moved: true, refusal }
-  }
+pub fn pointer_left() {
+  if not @is_held_by_keys { hide_cursor() }
 }
 
-pub fn release(hand: Hand) {
-  held = @drag else return
-  if held.hand != hand { return }
-  @drag = none
+pub fn press_arrow(right: Int, down: Int) {
+  next = (@cursor else game.selected_entry.resident.home.doorstep()).moved(right, down)
+  if all_spots.has(next) { move_cursor(:keys, next) }
+}
 
-  // A pointer that hasn't moved has clicked, but the keys only put a stop down.
-  is_click = not held.has_moved and (held.grip.is_new or hand != :keys)
-  if is_click { click(held.grip) } else { game.end_drag(:map_released) }
-  if held.refusal is some(refusal) { explain(refusal, held.grip.person.title) }
+pub fn press_space() {
+  spot = @cursor else return
+  if let_go(:keys) is some(stop) { put_down(stop) } else { pick_up(:keys, spot) }
+}
+
+pub fn press_enter() {
+  spot = @cursor else return
+  if let_go(:keys) is some(stop) {
+    put_down(stop)
+  } else if press_tile(:keys, spot) is some(grip) {
+    add_or_remove(grip)
+  }
 }
 
 // Puts back any stop that's held, and leaves the map.
@@ -72,31 +57,71 @@ pub fn escape() {
   hide_cursor()
 }
 
-pub fn forget_held_stop() { @drag = none }
-
 pub fn hide_cursor() { @cursor = none }
 
-pub fn leave() {
-  if not @is_held_by_keys { hide_cursor() }
+pub fn forget_held_stop() { @held = none }
+
+fn is_held_by_other(hand: Hand) -> Bool { @held is some(stop) and stop.hand != hand }
+
+// Does what a press does at once, such as choosing a building's owner. Returns the stop, new or
+// old, that it can go on to change.
+fn press_tile(hand: Hand, spot: Spot) -> Grip? {
+  // A second finger means a pinch, and not a change to the walk.
+  if is_held_by_other(hand) {
+    escape()
+    return none
+  }
+
+  game.end_drag(:map_pressed)
+  @cursor = spot
+  grip = Grip.at(game.schedule, game.selected, spot) else {
+    select_owner(spot)
+    return none
+  }
+
+  if game.pins.has(grip.person) {
+    toasts.show("{grip.person.title}’s walk is pinned.", kind: :warning)
+    return none
+  }
+
+  grip
 }
 
-pub fn nudge_cursor(right: Int, down: Int) {
-  next = (@cursor else game.selected_entry.resident.home.doorstep()).moved(right, down)
-  if all_spots.has(next) { move(:keys, next) }
+fn pick_up(hand: Hand, spot: Spot) {
+  if press_tile(hand, spot) is some(grip) { @held = HeldStop { hand, grip } }
 }
 
-pub fn pick_up_or_put_down() {
-  spot = @cursor else return
-  if @is_held_by_keys { release(:keys) } else { press(:keys, spot) }
+// Any stop that this hand holds comes along.
+fn move_cursor(hand: Hand, spot: Spot) {
+  if @cursor == spot or is_held_by_other(hand) { return }
+  @cursor = spot
+  stop = @held else return
+
+  // A finger that slips off the edge of a street has still only tapped it.
+  if not game.puzzle.setting.town.is_street(spot) { return }
+  @held = HeldStop { ..stop, has_moved: true, refusal: none }
+  game.try_out(stop.grip.person, stop.grip.dropped_at(spot)) catch refusal {
+    @held = HeldStop { ..stop, has_moved: true, refusal }
+  }
 }
 
-// If the keys hold a stop already, this only puts it down.
-pub fn click_cursor() {
-  pick_up_or_put_down()
-  if @is_held_by_keys and @drag.take() is some(held) { click(held.grip) }
+// Returns the stop that this hand held, if any.
+fn let_go(hand: Hand) -> HeldStop? {
+  if @held?.hand == hand { @held.take() } else { none }
 }
 
-fn click(grip: Grip) {
+// Leaves the stop on the last street that would take it. A new one that hasn't moved isn't on the
+// walk yet.
+fn put_down(stop: HeldStop) {
+  if stop.has_moved {
+    game.end_drag(:map_released)
+    if stop.refusal is some(refusal) { explain(refusal, stop.grip.person.title) }
+  } else if stop.grip.is_new {
+    add_or_remove(stop.grip)
+  }
+}
+
+fn add_or_remove(grip: Grip) {
   game.try_out(grip.person, grip.clicked()) catch refusal {
     explain(refusal, grip.person.title)
     return

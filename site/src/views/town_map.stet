@@ -23,11 +23,11 @@ pub view TownMap() {
     aria-label="The town"
     aria-description={key_guide}
     tabindex="0"
-    on.pointerdown={if event.button == 0 { steering.press(:pointer(event.id), spot_under(event)) }}
-    on.pointermove={steering.move(:pointer(event.id), spot_under(event))}
-    on.pointerup={steering.release(:pointer(event.id))}
+    on.pointerdown={if event.button == 0 { steering.press_pointer(event.id, spot_under(event)) }}
+    on.pointermove={steering.move_pointer(event.id, spot_under(event))}
+    on.pointerup={steering.lift_pointer(event.id)}
     on.pointercancel={steering.escape()}
-    on.pointerleave={steering.leave()}
+    on.pointerleave={steering.pointer_left()}
     on.blur={steering.escape()}
     on.keydown={press_key(event)}
   >
@@ -60,12 +60,12 @@ fn spot_under(event: PointerEvent) -> Spot {
 
 fn press_key(event: KeyEvent) {
   match event.key {
-    "ArrowLeft" => steering.nudge_cursor(-1, 0)
-    "ArrowRight" => steering.nudge_cursor(1, 0)
-    "ArrowUp" => steering.nudge_cursor(0, -1)
-    "ArrowDown" => steering.nudge_cursor(0, 1)
-    "Enter" => if not event.repeat { steering.click_cursor() }
-    " " => if not event.repeat { steering.pick_up_or_put_down() }
+    "ArrowLeft" => steering.press_arrow(-1, 0)
+    "ArrowRight" => steering.press_arrow(1, 0)
+    "ArrowUp" => steering.press_arrow(0, -1)
+    "ArrowDown" => steering.press_arrow(0, 1)
+    "Enter" => if not event.repeat { steering.press_enter() }
+    " " => if not event.repeat { steering.press_space() }
     "Escape" => steering.escape()
     else => return
   }
