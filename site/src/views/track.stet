@@ -7,53 +7,78 @@ import ../rules/slide { Bar, Slide, per_minute }
 // A finger can go this many pixels before Chromium decides whether it's scrolling the page.
 const slop = 15.0
 
-// `start` is the press. There's no slide for as long as a finger may yet scroll.
-data Hold { start: PointerEvent, slide: Slide? = none }
+// How far a gesture has got, from the press at its `start`. A mouse slides at once, but a finger
+// may yet scroll. One that has tapped the empty track waits for the browser's click, since none
+// follows if it only stopped a scroll.
+type Gesture =
+  | idle
+  | may_scroll(start: PointerEvent)
+  | sliding(start: PointerEvent, slide: Slide)
+  | awaiting_click(start: PointerEvent)
+
+// The id of the pointer that's down on the track.
+fn Gesture.pointer(self) -> Int? {
+  match self {
+    :may_scroll(start) | :sliding(start, _) => start.id
+    :idle | :awaiting_click(_) => none
+  }
+}
 
 // It's a label so that a click gives the slider the focus.
 pub view Track(person: Person, children: view(), ...label) {
-  var hold: Hold? = none
-
-  // A finger that has lifted from the empty track. No click follows if it only stopped a scroll.
-  var tap: PointerEvent? = none
+  var gesture = Gesture.idle
 
   fn press(event: PointerEvent) {
-    if event.button != 0 or (@hold is some(other) and other.start.id != event.id) { return }
-    can_scroll = event.touch or event.pen
-    @tap = none
-    @hold = Hold { start: event, slide: if can_scroll { none } else { take_hold(person, event) } }
+    if event.button != 0 or (@gesture.pointer() is some(id) and id != event.id) { return }
+    if event.touch or event.pen { @gesture = :may_scroll(event) } else { start_slide(event) }
   }
 
   fn move(event: PointerEvent) {
-    held = @hold else return
-    if held.start.id != event.id { return }
-    if held.slide is not none or has_gone_sideways(held.start, event) {
-      @hold = follow(person, held, event)
-    }
+    if @gesture.pointer() != event.id { return }
+    if @gesture is :may_scroll(start) and has_gone_sideways(start, event) { start_slide(start) }
+    slide_to(event)
   }
 
   fn lift(event: PointerEvent) {
-    held = @hold else return
-    if held.start.id != event.id { return }
-    @hold = none
-    if held.slide is none and not bar_of(person).covers(place_of(held.start, held.start)) {
-      @tap = held.start
-      return
+    if @gesture.pointer() != event.id { return }
+    if @gesture is :may_scroll(start) {
+      if not bar_of(person).covers(place_of(start, start)) {
+        @gesture = :awaiting_click(start)
+        return
+      }
+
+      // A tap on the bar is a slide that was too short to tell from a scroll.
+      start_slide(start)
     }
 
-    _ = follow(person, held, event)
-    game.end_drag(:bar_released)
+    slide_to(event)
+    release_bar()
   }
 
   fn cancel(event: PointerEvent) {
-    held = @hold else return
-    if held.start.id != event.id { return }
-    @hold = none
-    if held.slide is not none { game.end_drag(:bar_released) }
+    if @gesture.pointer() != event.id { return }
+    if @gesture is :sliding(_, _) { release_bar() } else { @gesture = :idle }
   }
 
   fn click() {
-    _ = take_hold(person, @tap.take() else return)
+    :awaiting_click(start) = @gesture else return
+    choose_and_bring_bar(person, start)
+    release_bar()
+  }
+
+  fn start_slide(start: PointerEvent) {
+    choose_and_bring_bar(person, start)
+    @gesture = :sliding(start, Slide(bar_of(person), place_of(start, start)))
+  }
+
+  fn slide_to(now: PointerEvent) {
+    if edit @gesture is :sliding(start, slide) {
+      move_bar(person, slide.follow(bar_of(person), place_of(start, now)))
+    }
+  }
+
+  fn release_bar() {
+    @gesture = :idle
     game.end_drag(:bar_released)
   }
 
@@ -65,7 +90,7 @@ pub view Track(person: Person, children: view(), ...label) {
     on.pointercancel={cancel(event)}
     on.click={click()}
     // A slide never turns into a scroll, even where the browser takes longer to decide.
-    on.touchmove={if @hold is some(held) and held.slide is not none { event.prevent_default() }}
+    on.touchmove={if @gesture is :sliding(_, _) { event.prevent_default() }}
     ...
   >
     children()
@@ -76,17 +101,10 @@ fn has_gone_sideways(start: PointerEvent, now: PointerEvent) -> Bool {
   (now.client_x - start.client_x).abs() > max(slop, (now.client_y - start.client_y).abs())
 }
 
-fn take_hold(person: Person, start: PointerEvent) -> Slide {
-  place = place_of(start, start)
+// The bar comes to a press on the empty track, and stays where it is for one on itself.
+fn choose_and_bring_bar(person: Person, start: PointerEvent) {
   game.select(person)
-  move_bar(person, bar_of(person).pressed_at(place))
-  Slide(bar_of(person), place)
-}
-
-fn follow(person: Person, held: Hold, now: PointerEvent) -> Hold {
-  var slide = held.slide else take_hold(person, held.start)
-  move_bar(person, slide.follow(bar_of(person), place_of(held.start, now)))
-  Hold { ..held, slide }
+  move_bar(person, bar_of(person).pressed_at(place_of(start, start)))
 }
 
 fn move_bar(person: Person, departure: Int) {
