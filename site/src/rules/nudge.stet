@@ -2,7 +2,7 @@
 import ./change { Change, all_to, is_change, keeps_the_rest }
 import ./family { Family, Lineage }
 import ./person { Person }
-import ./pins { Pins, without }
+import ./pins { Pins }
 import ./rehearsal
 import ./schedule { Schedule, has_one_path }
 
@@ -15,8 +15,12 @@ pub type Nudge =
   | way_to_go(Change)
   | unpin(Person)
 
-// `solution` is some plans that win this morning, and `lineages` has every line that could.
-pub fn Nudge.of(plans: Schedule, pins: Pins, solution: Schedule, lineages: [Lineage]) -> Nudge {
+// The next nudge toward a win that's no more than two changes away, and the plans that win then.
+data NearWin { nudge: Nudge, winning_plans: Schedule }
+
+// In this file, `solution` is the morning's known solution, and a `goal` is the win that nudges
+// head for, which `goal_for` makes from it. `walkable` has every line that could win.
+pub fn Nudge.of(plans: Schedule, pins: Pins, solution: Schedule, walkable: [Lineage]) -> Nudge {
   claim (result == :plans_win) == wins(plans)
   claim (result is :one_walk(_)) == (not wins(plans) and one_change_can_win(plans, pins))
   claim if result is :one_walk(change) { is_allowed(plans, pins, change) and wins(change.plans) }
@@ -24,37 +28,37 @@ pub fn Nudge.of(plans: Schedule, pins: Pins, solution: Schedule, lineages: [Line
     is_allowed(plans, pins, change) and one_change_can_win(change.plans, pins)
   }
 
-  claim if result is :way_to_go(change) and is_solution(solution, plans, Pins()) {
+  claim if result is :way_to_go(change) and is_goal(solution, plans, Pins()) {
     is_allowed(plans, pins, change)
-      and goal_for(plans, pins, solution, lineages) is some(goal)
+      and goal_for(plans, pins, solution, walkable) is some(goal)
       and differences(change.plans, goal) == differences(plans, goal) - 1
   }
 
   claim if result is :unpin(person) {
-    pins.has(person) and goal_for(plans, pins, solution, lineages) is none
+    pins.has(person) and goal_for(plans, pins, solution, walkable) is none
   }
 
   // Nobody's asked to unpin a walk while the pinned ones are all the solution's.
-  claim if is_solution(solution, plans, pins) { result is not :unpin(_) }
+  claim if is_goal(solution, plans, pins) { result is not :unpin(_) }
 
   // Using a nudge never costs the player a walk that they've pinned.
-  claim if result.change() is some(change) and is_solution(solution, plans, Pins()) {
+  claim if result.change() is some(change) and is_goal(solution, plans, Pins()) {
     has_same_pinned(change.plans, plans, pins)
   }
 
-  if near_win(plans, pins, lineages) is some((nudge, _)) { return nudge }
+  if near_win(plans, pins, walkable) is some(near) { return near.nudge }
   goal =
-    goal_for(plans, pins, solution, lineages) else return :unpin(in_the_way(plans, pins, solution))
+    goal_for(plans, pins, solution, walkable) else return :unpin(in_the_way(plans, pins, solution))
 
   :way_to_go(toward(goal, plans, pins))
 }
 
-// A win that's no more than two changes away: the nudge that leads there, and the plans that win.
-fn near_win(plans: Schedule, pins: Pins, lineages: [Lineage]) -> (Nudge, Schedule)? {
-  claim (result?.0 == :plans_win) == wins(plans)
-  claim (result?.0 is some(:one_walk(_))) == (not wins(plans) and one_change_can_win(plans, pins))
-  claim if result is some((nudge, _)) {
-    match nudge {
+fn near_win(plans: Schedule, pins: Pins, walkable: [Lineage]) -> NearWin? {
+  claim (result?.nudge == :plans_win) == wins(plans)
+  claim (result?.nudge is some(:one_walk(_)))
+    == (not wins(plans) and one_change_can_win(plans, pins))
+  claim if result is some(near) {
+    match near.nudge {
       :plans_win => true
       :one_walk(change) => is_allowed(plans, pins, change) and wins(change.plans)
       :two_walks(change) => is_allowed(plans, pins, change)
@@ -64,35 +68,34 @@ fn near_win(plans: Schedule, pins: Pins, lineages: [Lineage]) -> (Nudge, Schedul
     }
   }
 
-  claim if result is some((_, won)) and has_short_plans(plans, pins) {
-    is_solution(won, plans, pins)
+  claim if result is some(near) and has_short_plans(plans, pins) {
+    is_goal(near.winning_plans, plans, pins)
   }
 
-  if wins(plans) { return (:plans_win, plans) }
+  if wins(plans) { return NearWin { nudge: :plans_win, winning_plans: plans } }
   changes = all_to(plans).filter(change => not pins.has(change.person()))
   if changes.first_where(change => wins(change.plans)) is some(winner) {
-    return (:one_walk(winner), winner.plans)
+    return NearWin { nudge: :one_walk(winner), winning_plans: winner.plans }
   }
 
   // The rehearsal only proposes a pair, and the game's own rules judge it.
-  (i, j) = try rehearsal.first_pair(plans, changes, lineages)
+  (i, j) = try rehearsal.first_pair(plans, changes, walkable)
   (first, second) = (changes[i], changes[j])
   both = try Change.of(first.plans, second.place, second.entry().plan)
   prove is_change(plans, second) and is_change(first.plans, both)
-  if wins(both.plans) { (:two_walks(first), both.plans) } else { none }
+  if not wins(both.plans) { return none }
+  NearWin { nudge: :two_walks(first), winning_plans: both.plans }
 }
 
 // The solution with the pinned walks put into it, and mended if they spoil it. No unpinned walk has
 // a say in this, so one nudge after another heads for the same win.
-fn goal_for(plans: Schedule, pins: Pins, solution: Schedule, lineages: [Lineage]) -> Schedule? {
-  claim if result is some(goal) and is_solution(solution, plans, Pins()) {
-    is_solution(goal, plans, pins)
-  }
+fn goal_for(plans: Schedule, pins: Pins, solution: Schedule, walkable: [Lineage]) -> Schedule? {
+  claim if result is some(goal) and is_goal(solution, plans, Pins()) { is_goal(goal, plans, pins) }
 
-  claim if is_solution(solution, plans, pins) { result is not none }
+  claim if is_goal(solution, plans, pins) { result is not none }
 
-  (_, goal) = try near_win(with_pinned_walks(solution, plans, pins), pins, lineages)
-  goal
+  near = try near_win(with_pinned_walks(solution, plans, pins), pins, walkable)
+  near.winning_plans
 }
 
 fn with_pinned_walks(solution: Schedule, plans: Schedule, pins: Pins) -> Schedule {
@@ -153,24 +156,23 @@ fn wins(plans: Schedule) -> Bool {
   Family.of(plans).members.any(member => member.wins(plans.puzzle.song.opening))
 }
 
-// Gives one more walker their plan from the solution.
-fn toward(solution: Schedule, plans: Schedule, pins: Pins) -> Change {
-  claim if is_solution(solution, plans, pins) {
+// Gives one more walker their plan from the goal.
+fn toward(goal: Schedule, plans: Schedule, pins: Pins) -> Change {
+  claim if is_goal(goal, plans, pins) {
     is_allowed(plans, pins, result)
-      and differences(result.plans, solution) == differences(plans, solution) - 1
+      and differences(result.plans, goal) == differences(plans, goal) - 1
   }
 
-  (wanted, present) = (solution.entries, plans.entries)
+  (wanted, present) = (goal.entries, plans.entries)
   places = List.filled_by(present.size, i => i)
   place = places.first_where(i => present[i].outing != wanted[i].outing)
-    else panic("the solution's own walks win")
+    else panic("the goal's own walks win")
 
-  change = Change.of(plans, place, wanted[place].plan) else panic("a solution's plans fit")
-  prove if is_solution(solution, plans, pins) {
-    is_change(plans, change)
-      and differences(change.plans, solution) == differences(plans, solution) - 1
+  change = Change.of(plans, place, wanted[place].plan) else panic("a goal's plans fit")
+  prove if is_goal(goal, plans, pins) {
+    is_change(plans, change) and differences(change.plans, goal) == differences(plans, goal) - 1
   } by {
-    if is_solution(solution, plans, pins) { gets_nearer(plans, pins, solution, change) }
+    if is_goal(goal, plans, pins) { gets_nearer(plans, pins, goal, change) }
   }
 
   change
@@ -186,10 +188,10 @@ spec fn one_change_can_win(plans: Schedule, pins: Pins) -> Bool {
   any change: Change { is_allowed(plans, pins, change) and wins(change.plans) }
 }
 
-// It wins the same morning as `plans`, with the same pinned walks, and with no more than one stop
-// on any other.
-spec fn is_solution(solution: Schedule, plans: Schedule, pins: Pins) -> Bool {
-  wins(solution) and has_same_pinned(solution, plans, pins) and has_short_plans(solution, pins)
+// Nudges can head for it: it wins the same morning as `plans`, with the same pinned walks, and with
+// no more than one stop on any other. With no pins, the known solution is a goal.
+spec fn is_goal(goal: Schedule, plans: Schedule, pins: Pins) -> Bool {
+  wins(goal) and has_same_pinned(goal, plans, pins) and has_short_plans(goal, pins)
 }
 
 spec fn has_same_pinned(one: Schedule, other: Schedule, pins: Pins) -> Bool {
@@ -207,12 +209,18 @@ spec fn has_short_plans(plans: Schedule, pins: Pins) -> Bool {
   }
 }
 
-spec fn differences(plans: Schedule, solution: Schedule) -> Int {
-  plans.entries.count(entry => not solution.entries.has(entry))
+spec fn differences(plans: Schedule, goal: Schedule) -> Int {
+  plans.entries.count(entry => not goal.entries.has(entry))
 }
 
 spec fn walkers(plans: Schedule) -> Int {
   plans.entries.count(entry => entry.resident.destination is not none)
+}
+
+spec fn unpinned(pins: Pins, person: Person) -> Pins {
+  var rest = pins
+  rest.swap_remove(person)
+  rest
 }
 
 // Whether using one nudge after another gets to `:plans_win`, in no more than `count` changes, for
@@ -221,16 +229,16 @@ spec fn nudges_win(
   plans: Schedule,
   pins: Pins,
   solution: Schedule,
-  lineages: [Lineage],
+  walkable: [Lineage],
   count: Int,
 ) -> Bool {
   decreases max(count, 0) + pins.size
 
-  if Nudge.of(plans, pins, solution, lineages) returns nudge {
+  if Nudge.of(plans, pins, solution, walkable) returns nudge {
     if nudge is :unpin(person) {
-      pins.has(person) and nudges_win(plans, without(pins, person), solution, lineages, count)
+      pins.has(person) and nudges_win(plans, unpinned(pins, person), solution, walkable, count)
     } else if nudge.change() is some(change) {
-      count > 0 and nudges_win(change.plans, pins, solution, lineages, count - 1)
+      count > 0 and nudges_win(change.plans, pins, solution, walkable, count - 1)
     } else {
       true
     }
@@ -242,12 +250,12 @@ pub proof fn nudges_keep_their_word(
   plans: Schedule,
   pins: Pins,
   solution: Schedule,
-  lineages: [Lineage],
+  walkable: [Lineage],
   nudge: Nudge,
 ) {
-  require identical(Nudge.of(plans, pins, solution, lineages), nudge)
-  claim if nudge is :one_walk(_) { nudges_win(plans, pins, solution, lineages, 1) }
-  claim if nudge is :two_walks(_) { nudges_win(plans, pins, solution, lineages, 2) }
+  require identical(Nudge.of(plans, pins, solution, walkable), nudge)
+  claim if nudge is :one_walk(_) { nudges_win(plans, pins, solution, walkable, 1) }
+  claim if nudge is :two_walks(_) { nudges_win(plans, pins, solution, walkable, 2) }
 }
 
 // From any plans and pins, it takes no more changes than the morning has walkers.
@@ -255,21 +263,21 @@ pub proof fn nudges_always_win(
   plans: Schedule,
   pins: Pins,
   solution: Schedule,
-  lineages: [Lineage],
+  walkable: [Lineage],
 ) {
-  require is_solution(solution, plans, Pins())
+  require is_goal(solution, plans, Pins())
   decreases pins.size
-  claim nudges_win(plans, pins, solution, lineages, walkers(plans))
+  claim nudges_win(plans, pins, solution, walkable, walkers(plans))
 
-  if Nudge.of(plans, pins, solution, lineages) returns nudge {
+  if Nudge.of(plans, pins, solution, walkable) returns nudge {
     match nudge {
       :plans_win => {}
-      :one_walk(change) => prove nudges_win(change.plans, pins, solution, lineages, walkers(plans) - 1)
-      :two_walks(change) => last_nudge(change.plans, pins, solution, lineages, walkers(plans) - 1)
-      :unpin(person) => nudges_always_win(plans, without(pins, person), solution, lineages)
-      :way_to_go(_) => if goal_for(plans, pins, solution, lineages) is some(goal) {
+      :one_walk(change) => prove nudges_win(change.plans, pins, solution, walkable, walkers(plans) - 1)
+      :two_walks(change) => last_nudge(change.plans, pins, solution, walkable, walkers(plans) - 1)
+      :unpin(person) => nudges_always_win(plans, unpinned(pins, person), solution, walkable)
+      :way_to_go(_) => if goal_for(plans, pins, solution, walkable) is some(goal) {
         line_up(plans, goal)
-        win_within(plans, pins, solution, goal, lineages, walkers(plans))
+        win_within(plans, pins, solution, goal, walkable, walkers(plans))
       }
     }
   }

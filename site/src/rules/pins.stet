@@ -2,8 +2,3 @@
 import ./person { Person }
 
 pub type Pins = Set<Person>
-
-pub fn without(take pins: Pins, person: Person) -> Pins {
-  pins.swap_remove(person)
-  pins
-}

@@ -10,14 +10,14 @@ import ./schedule { Schedule }
 type Teachers = List<Int?>
 
 // The position of the first change that wins along with another walker's, and that other's.
-// `lineages` are the ones that bring Viola her melody.
-pub fn first_pair(plans: Schedule, changes: [Change], lineages: [Lineage]) -> (Int, Int)? {
+// `walkable` has the lines that bring Viola her melody, and can be walked.
+pub fn first_pair(plans: Schedule, changes: [Change], walkable: [Lineage]) -> (Int, Int)? {
   claim if result is some((first, second)) {
     changes.get(first)?.place != changes.get(second)?.place
   }
 
   people = plans.entries.map(entry => entry.resident.person)
-  lines = lineages.map(lineage => {
+  lines = walkable.map(lineage => {
     people.map(person => people.find(try lineage.get((try lineage.find(person)) - 1)))
   })
 

@@ -6,27 +6,27 @@ proof fn win_within(
   pins: Pins,
   solution: Schedule,
   goal: Schedule,
-  lineages: [Lineage],
+  walkable: [Lineage],
   count: Int,
 ) {
-  require is_solution(solution, plans, Pins()) and differences(plans, goal) <= count
-  require is_solution(goal, plans, pins)
-  require if goal_for(plans, pins, solution, lineages) returns found {
+  require is_goal(solution, plans, Pins()) and differences(plans, goal) <= count
+  require is_goal(goal, plans, pins)
+  require if goal_for(plans, pins, solution, walkable) returns found {
     identical(found, some(goal))
   }
 
   decreases count
-  claim nudges_win(plans, pins, solution, lineages, count)
+  claim nudges_win(plans, pins, solution, walkable, count)
 
   if differences(plans, goal) <= 1 { is_within_reach(plans, pins, goal) }
-  if Nudge.of(plans, pins, solution, lineages) returns nudge {
+  if Nudge.of(plans, pins, solution, walkable) returns nudge {
     match nudge {
       :plans_win | :unpin(_) => {}
-      :one_walk(change) => prove nudges_win(change.plans, pins, solution, lineages, count - 1)
-      :two_walks(change) => last_nudge(change.plans, pins, solution, lineages, count - 1)
+      :one_walk(change) => prove nudges_win(change.plans, pins, solution, walkable, count - 1)
+      :two_walks(change) => last_nudge(change.plans, pins, solution, walkable, count - 1)
       :way_to_go(change) => {
-        keeps_its_goal(plans, change.plans, pins, solution, goal, lineages)
-        win_within(change.plans, pins, solution, goal, lineages, count - 1)
+        keeps_its_goal(plans, change.plans, pins, solution, goal, walkable)
+        win_within(change.plans, pins, solution, goal, walkable, count - 1)
       }
     }
   }
@@ -39,11 +39,11 @@ proof fn keeps_its_goal(
   pins: Pins,
   solution: Schedule,
   goal: Schedule,
-  lineages: [Lineage],
+  walkable: [Lineage],
 ) {
   require identical(solution.puzzle, plans.puzzle) and has_same_pinned(next, plans, pins)
-  require identical(goal_for(plans, pins, solution, lineages), some(goal))
-  claim if goal_for(next, pins, solution, lineages) returns found { identical(found, some(goal)) }
+  require identical(goal_for(plans, pins, solution, walkable), some(goal))
+  claim if goal_for(next, pins, solution, walkable) returns found { identical(found, some(goal)) }
 
   if with_pinned_walks(solution, plans, pins) returns before {
     if with_pinned_walks(solution, next, pins) returns after {
@@ -56,54 +56,48 @@ proof fn last_nudge(
   plans: Schedule,
   pins: Pins,
   solution: Schedule,
-  lineages: [Lineage],
+  walkable: [Lineage],
   count: Int,
 ) {
   require one_change_can_win(plans, pins) and count >= 1
-  claim nudges_win(plans, pins, solution, lineages, count)
+  claim nudges_win(plans, pins, solution, walkable, count)
 }
 
-// Only a walker can differ from the solution, and only from their own entry in it.
-proof fn line_up(plans: Schedule, solution: Schedule) {
-  require identical(solution.puzzle, plans.puzzle)
-  claim every i, entry in plans.entries {
-    solution.entries.has(entry) == (solution.entries[i] == entry)
-  }
+// Only a walker can differ from the goal, and only from their own entry in it.
+proof fn line_up(plans: Schedule, goal: Schedule) {
+  require identical(goal.puzzle, plans.puzzle)
+  claim every i, entry in plans.entries { goal.entries.has(entry) == (goal.entries[i] == entry) }
 
   claim every i, entry in plans.entries {
-    if entry.resident.destination is none { solution.entries[i] == entry }
+    if entry.resident.destination is none { goal.entries[i] == entry }
   }
 }
 
-proof fn gets_nearer(plans: Schedule, pins: Pins, solution: Schedule, change: Change) {
+proof fn gets_nearer(plans: Schedule, pins: Pins, goal: Schedule, change: Change) {
   spec place = change.place
 
-  require is_solution(solution, plans, pins) and keeps_the_rest(plans, change)
-  require change.entry().plan == solution.entries[place].plan
-    and plans.entries[place] != solution.entries[place]
+  require is_goal(goal, plans, pins) and keeps_the_rest(plans, change)
+  require change.entry().plan == goal.entries[place].plan
+    and plans.entries[place] != goal.entries[place]
 
   claim is_allowed(plans, pins, change)
-    and differences(change.plans, solution) == differences(plans, solution) - 1
+    and differences(change.plans, goal) == differences(plans, goal) - 1
 
-  line_up(plans, solution)
-  has_one_path(change.plans, solution, place)
-  prove change.plans.entries == plans.entries.with_item_at(place, solution.entries[place])
+  line_up(plans, goal)
+  has_one_path(change.plans, goal, place)
+  prove change.plans.entries == plans.entries.with_item_at(place, goal.entries[place])
 }
 
-proof fn is_within_reach(plans: Schedule, pins: Pins, solution: Schedule) {
-  require is_solution(solution, plans, pins) and differences(plans, solution) <= 1
-  claim if differences(plans, solution) == 0 {
-    wins(plans)
-  } else {
-    one_change_can_win(plans, pins)
-  }
+proof fn is_within_reach(plans: Schedule, pins: Pins, goal: Schedule) {
+  require is_goal(goal, plans, pins) and differences(plans, goal) <= 1
+  claim if differences(plans, goal) == 0 { wins(plans) } else { one_change_can_win(plans, pins) }
 
-  line_up(plans, solution)
-  count_range(plans.entries, entry => not solution.entries.has(entry))
-  place = plans.entries.find_where(entry => not solution.entries.has(entry)) else {
-    prove plans.entries == solution.entries and identical(plans, solution)
+  line_up(plans, goal)
+  count_range(plans.entries, entry => not goal.entries.has(entry))
+  place = plans.entries.find_where(entry => not goal.entries.has(entry)) else {
+    prove plans.entries == goal.entries and identical(plans, goal)
     return
   }
 
-  prove is_allowed(plans, pins, Change { place, plans: solution })
+  prove is_allowed(plans, pins, Change { place, plans: goal })
 }
