@@ -20,7 +20,7 @@ import ./views/timetable { Timetable }
 with Speaker = Synth {}
 
 // Only a win marks a morning as solved, since whoever calls `celebrate` has to prove one.
-claim never uses progress.note_solved except [morning.celebrate]
+claim never uses progress.note_won except [morning.celebrate]
 
 // Nothing can save without keeping the claims about the solved mornings.
 claim never uses Storage.set except [progress.write]

@@ -113,6 +113,6 @@ fn perform(member: Member) {
 fn celebrate() {
   proved require @is_won
 
-  progress.note_solved(game.puzzle)
+  progress.note_won(game.puzzle)
   jukebox.recite(game.puzzle.song)
 }

@@ -14,7 +14,7 @@ import ./rules/schedule { Entry, Schedule }
 // Puzzles are known here by their ids, and people by their names.
 data Progress {
   last_opened: Text = "",
-  // These have the tick.
+  // These have the tick, and the next have the other mark. Players' saves fix the fields' names.
   solved: List<Text> = [],
   solved_with_nudge: List<Text> = [],
   nudged: List<Text> = [],
@@ -35,25 +35,23 @@ fn catch_up() {
   jukebox.catch_up()
 }
 
-fn change(make_change: pure fn(edit Progress)) { write(make_change, none) }
-
 // This is the only way to save, as app.stet claims.
-fn write(make_change: pure fn(edit Progress), news: News?) {
+fn write(update: pure fn(edit Progress), news: News? = none) {
   proved require match news {
     some(:won(id)) => morning.is_won and id == game.puzzle.id and not game.is_nudged
     some(:won_while_nudged(id)) => morning.is_won and id == game.puzzle.id
     else => true
   }
 
-  @saved.change(it => it.apply(make_change, news))
+  @saved.change(it => it.apply(update, news))
 
   // A tab that was frozen may only learn what the others have saved when it saves something itself.
   catch_up()
 }
 
-fn Progress.apply(edit self, make_change: pure fn(edit Progress), news: News?) {
+fn Progress.apply(edit self, update: pure fn(edit Progress), news: News?) {
   // The ticks are those from before, and one for a win that no tab knows to be nudged. Any other
-  // win gets the other mark. That has to be proved of each `make_change` that's passed.
+  // win gets the other mark. That has to be proved of each `update` that's passed.
   claim every id: Text {
     @solved.has(id) == ((old @solved).has(id) or (news == :won(id) and not (old @nudged).has(id)))
   }
@@ -77,7 +75,7 @@ fn Progress.apply(edit self, make_change: pure fn(edit Progress), news: News?) {
   // No saved walk changes while it's pinned, whatever the tab that's saving knows of the pins.
   claim keeps_pinned_walks(old self, self)
 
-  make_change(edit self)
+  update(edit self)
   latest = news else return
   match latest {
     :won(id) if not @nudged.has(id) => add_once(edit @solved, id)
@@ -107,57 +105,71 @@ fn add_once(edit ids: List<Text>, id: Text) {
 
 pub live is_muted = @saved.value.is_muted
 
-pub fn set_muted(muted: Bool) { change(it => it.is_muted = muted) }
+pub fn set_muted(muted: Bool) { write(it => it.is_muted = muted) }
 
 pub fn last_opened_index() -> Int {
   puzzles.all.find_where(puzzle => puzzle.id == @saved.value.last_opened) else 0
 }
 
-pub fn note_opened(puzzle: Puzzle) { change(it => it.last_opened = puzzle.id) }
+pub fn note_opened(puzzle: Puzzle) { write(it => it.last_opened = puzzle.id) }
 
 pub fn has_tick(puzzle: Puzzle) -> Bool { @saved.value.solved.has(puzzle.id) }
 
-pub fn is_solved(puzzle: Puzzle) -> Bool {
+// Whether it has the tick, or the mark for a win while nudged.
+pub fn has_either_mark(puzzle: Puzzle) -> Bool {
   has_tick(puzzle) or @saved.value.solved_with_nudge.has(puzzle.id)
 }
 
-pub fn note_solved(puzzle: Puzzle) {
+pub fn note_won(puzzle: Puzzle) {
   proved require morning.is_won and puzzle.id == game.puzzle.id
 
-  write(_ => {}, if game.is_nudged { :won_while_nudged(puzzle.id) } else { :won(puzzle.id) })
+  write(_ => {}, news: if game.is_nudged { :won_while_nudged(puzzle.id) } else { :won(puzzle.id) })
 }
 
-// Saves only the plans and pins that changed, since another tab may have newer ones for everyone
-// else.
 pub fn save(before: Attempt, after: Attempt) {
   require before.may_lead_to(after) and before.keeps_pinned_walks(after)
 
-  puzzle = after.plans.puzzle
-  changed = after.plans.entries.filter(entry => not before.plans.entries.has(entry))
-  (old_pins, new_pins) =
-    (before.pins.map(person => Text(person.name)), after.pins.map(person => Text(person.name)))
-  news: News? = if before.differs_only_in_pins(after) {
-    none
-  } else if after.is_nudged {
-    :nudged(puzzle.id)
-  } else if before.is_nudged {
-    :started_over(puzzle)
-  } else {
-    none
-  }
-
-  write(it => it.take_up(puzzle.id, changed, old_pins, new_pins), news)
+  edits = Edits.between(before, after)
+  write(it => it.take_up(edits), news: news_of_nudging(before, after))
 }
 
-fn Progress.take_up(edit self, id: Text, changed: [Entry], old_pins: [Text], new_pins: [Text]) {
+// The save may be newer than `before`, since another tab can have started the morning over
+// unnoticed.
+fn news_of_nudging(before: Attempt, after: Attempt) -> News? {
+  // A pin takes nothing from a nudge, so it mustn't make that fresh start nudged.
+  if before.differs_only_in_pins(after) { return none }
+
+  // Anything else may put a nudge's walk into it, so this is said again each time.
+  if after.is_nudged { return :nudged(after.plans.puzzle.id) }
+
+  // Only "Start over" clears being nudged.
+  if before.is_nudged { :started_over(after.plans.puzzle) } else { none }
+}
+
+// The walks and pins that this tab has changed in one morning. Only these are saved, since another
+// tab may have newer ones for everyone else.
+data Edits { puzzle_id: Text, walks: List<Entry>, old_pins: List<Text>, new_pins: List<Text> }
+
+fn Edits.between(before: Attempt, after: Attempt) -> Edits {
+  Edits {
+    puzzle_id: after.plans.puzzle.id,
+    walks: after.plans.entries.filter(entry => not before.plans.entries.has(entry)),
+    old_pins: saved_names(before.pins),
+    new_pins: saved_names(after.pins),
+  }
+}
+
+fn saved_names(pins: Pins) -> List<Text> { pins.map(person => Text(person.name)) }
+
+fn Progress.take_up(edit self, edits: Edits) {
   claim keeps_pinned_walks(old self, self)
   claim identical(self, Progress { ..old self, plans: @plans, pins: @pins })
 
-  edit plans = @plans.get_or_insert(id, Map())
-  edit pinned = @pins.get_or_insert(id, [])
-  pinned.retain(name => new_pins.has(name) or not old_pins.has(name))
+  edit plans = @plans.get_or_insert(edits.puzzle_id, Map())
+  edit pinned = @pins.get_or_insert(edits.puzzle_id, [])
+  pinned.retain(name => edits.new_pins.has(name) or not edits.old_pins.has(name))
   spec earlier = plans
-  for entry in changed {
+  for entry in edits.walks {
     invariant every kept in pinned { plans.get(kept) == earlier.get(kept) }
 
     // Another tab may have pinned this walk unnoticed.
@@ -165,7 +177,9 @@ fn Progress.take_up(edit self, id: Text, changed: [Entry], old_pins: [Text], new
     if not pinned.has(name) { plans[name] = entry.plan }
   }
 
-  pinned.append(new_pins.filter(name => not old_pins.has(name) and not pinned.has(name)))
+  pinned.append(
+    edits.new_pins.filter(name => not edits.old_pins.has(name) and not pinned.has(name))
+  )
 }
 
 pub fn load(puzzle: Puzzle) -> Attempt {

@@ -28,7 +28,7 @@ pub view Masthead() {
           <span class="solved">
             <Icon name={icons.check}/><span class="sr-only">", solved"</span>
           </span>
-        } else if progress.is_solved(puzzles.all[index]) {
+        } else if progress.has_either_mark(puzzles.all[index]) {
           <span class="solved with-nudge">
             <Icon name={icons.footprints}/><span class="sr-only">", solved with a nudge"</span>
           </span>

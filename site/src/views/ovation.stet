@@ -8,7 +8,7 @@ import ./figures { Portrait }
 import ./geometry { center }
 
 pub view Ovation() {
-  live has_every_song = puzzles.all.all(puzzle => progress.is_solved(puzzle))
+  live has_every_song = puzzles.all.all(puzzle => progress.has_either_mark(puzzle))
 
   <div class="ovation">
     <Portrait person={:viola}/>
