@@ -193,7 +193,7 @@ fn Progress.is_pinned(self, id: Str, name: Str) -> Bool {
 
 // A saved pin for anyone but the morning's walkers is left out.
 fn Progress.pins_for(self, puzzle: Puzzle) -> Pins {
-  walkers = puzzle.setting.residents.filter(resident => resident.destination is not none)
+  walkers = puzzle.setting.residents.filter(resident => resident.is_walker())
   Set.of(walkers.map(walker => walker.person).filter(person => @is_pinned(puzzle.id, person.name)))
 }
 

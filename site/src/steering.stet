@@ -142,7 +142,7 @@ fn explain(refusal: Refusal, name: Str) {
 
 fn select_owner(building: Spot) {
   for resident in game.puzzle.setting.residents {
-    destination = resident.destination else continue
-    if building == resident.home or building == destination { game.select(resident.person) }
+    is_theirs = resident.home == building or resident.destination == building
+    if is_theirs and resident.is_walker() { game.select(resident.person) }
   }
 }

@@ -30,7 +30,7 @@ pub fn Change.of(before: Schedule, place: Int, plan: Plan) -> Change? {
   // It does fit if any schedule has this walker go by those stops, in the time that's left.
   claim every other: Schedule {
     if has_stops(other, before, place, plan.stops)
-        and before.entries[place].resident.destination is not none
+        and before.entries[place].resident.is_walker()
         and 0 <= plan.departure <= before.puzzle.deadline - other.entries[place].outing.duration() {
       result is some(change) and change.entry().outing.path == other.entries[place].outing.path
     }
@@ -69,15 +69,14 @@ pub fn all_to(plans: Schedule) -> List<Change> {
       if is_change(plans, change) and change.place < place { is_listed(change, found) }
     }
 
-    if entry.resident.destination is not none { found.append(to_walker(plans, place)) }
+    if entry.resident.is_walker() { found.append(to_walker(plans, place)) }
   }
 
   found.sorted_by(change => preference(plans, change))
 }
 
 fn to_walker(plans: Schedule, place: Int) -> List<Change> {
-  proved require 0 <= place < plans.entries.size
-    and plans.entries[place].resident.destination is not none
+  proved require 0 <= place < plans.entries.size and plans.entries[place].resident.is_walker()
   claim every change in result { is_change(plans, change) }
   claim every change: Change {
     if is_change(plans, change) and change.place == place { is_listed(change, result) }
@@ -102,8 +101,7 @@ fn to_walker(plans: Schedule, place: Int) -> List<Change> {
 }
 
 fn at_each_departure(before: Schedule, place: Int, stops: [Spot]) -> List<Change> {
-  proved require 0 <= place < before.entries.size
-    and before.entries[place].resident.destination is not none
+  proved require 0 <= place < before.entries.size and before.entries[place].resident.is_walker()
   claim every change in result { gives_stops(before, change, place, stops) }
   claim every change: Change {
     if gives_stops(before, change, place, stops) { is_listed(change, result) }
@@ -144,7 +142,7 @@ fn preference(before: Schedule, change: Change) -> (Int, Int, Int, Int, Int, Int
 pub spec fn is_change(before: Schedule, change: Change) -> Bool {
   stops = change.entry().plan.stops
   keeps_the_rest(before, change)
-    and change.entry().resident.destination is not none
+    and change.entry().resident.is_walker()
     and (stops == before.entries[change.place].plan.stops
       or stops.size == 0
       or (stops.size == 1 and before.puzzle.setting.town.is_street(stops[0])))

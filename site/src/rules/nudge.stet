@@ -213,9 +213,7 @@ spec fn differences(plans: Schedule, goal: Schedule) -> Int {
   plans.entries.count(entry => not goal.entries.has(entry))
 }
 
-spec fn walkers(plans: Schedule) -> Int {
-  plans.entries.count(entry => entry.resident.destination is not none)
-}
+spec fn walkers(plans: Schedule) -> Int { plans.entries.count(entry => entry.resident.is_walker()) }
 
 spec fn unpinned(pins: Pins, person: Person) -> Pins {
   var rest = pins

@@ -22,7 +22,7 @@ test "each morning's solution wins, with no more than one street as a stop on an
 // The solution, with some walkers given random plans of up to three stops.
 fn spoiled(index: Int, spoilers: Int, seed: u64) -> Schedule {
   var plans = scheduled(index, solutions[index]), dice = random.new(seed)
-  var walkers = plans.entries.filter(entry => entry.resident.destination is not none)
+  var walkers = plans.entries.filter(entry => entry.resident.is_walker())
   dice.shuffle(edit walkers)
   for walker in walkers[..min(spoilers, walkers.size)] {
     var plan = Plan { departure: dice.below(8) }
@@ -56,7 +56,7 @@ fn has_way_round(index: Int, plans: Schedule, pinned: [Person]) -> Bool {
 // plain retelling.
 fn expect_nudged_to_win(index: Int, start: Schedule, take pinned: List<Person> = []) {
   (solution, recipes) = (scheduled(index, solutions[index]), Recipes.of(start.puzzle))
-  var plans = start, allowed = start.entries.count(it => it.resident.destination is not none)
+  var plans = start, allowed = start.entries.count(it => it.resident.is_walker())
   loop {
     nudge = Nudge.of(plans, Set.of(pinned), solution, recipes.walkable)
     expect summary(nudge) == fewest_walks(plans, pinned)
@@ -94,7 +94,7 @@ test "nudges work around pins, as a plain retelling says, or ask for one to go b
   (index, pin_count) = (each(0..puzzles.all.size), each(1, 2, 6))
   seed = u64(10 * index + pin_count)
   start = spoiled(index, 4, seed)
-  var people = start.entries.filter_map(it => it.resident.destination.map(_ => it.resident.person))
+  var people = start.puzzle.setting.residents.filter(it => it.is_walker()).map(it => it.person)
   var dice = random.new(seed + 100)
   dice.shuffle(edit people)
   expect_nudged_to_win(index, start, pinned: people[..min(pin_count, people.size)])

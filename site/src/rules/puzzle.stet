@@ -44,7 +44,14 @@ pub fn Setting.new(drawing: Str) -> Setting {
   Setting { town: drawn_map.read_town(drawing), residents }
 }
 
-// Returns none for those who stay where they are all morning.
+// A walker has an errand to run. The others stay where they are all morning.
+pub fn Resident.is_walker(self) -> Bool {
+  claim result == (@person is not (:coco | :viola))
+
+  @destination is not none
+}
+
+// Returns none for anyone but a walker.
 pub fn Resident.errand(self, deadline: Int) -> Errand? {
   Errand { from: @home.doorstep(), to: (try @destination).doorstep(), deadline }
 }

@@ -117,7 +117,7 @@ fn carried_on(resident: Resident, anywhere: Whereabouts, hearing: Whereabouts) -
     invariant carrying.size == minute and is_carried_on(resident, anywhere, hearing, carrying)
 
     before = carrying[minute - 1] + hearing[minute - 1]
-    next = if resident.destination is none { before } else { before.flat_map(it => it.neighbors()) }
+    next = if resident.is_walker() { before.flat_map(it => it.neighbors()) } else { before }
     carrying.push(anywhere[minute].filter(spot => next.has(spot)))
   }
 

@@ -49,7 +49,7 @@ spec fn is_impossible(puzzle: Puzzle, resident: Resident, stops: [Spot]) -> Bool
 
 // Someone with an errand has the stops that were asked for, and the nearest departure that fits.
 spec fn obeys(puzzle: Puzzle, entry: Entry, asked: Plan) -> Bool {
-  if entry.resident.destination is none { return entry.plan == Plan {} }
+  if not entry.resident.is_walker() { return entry.plan == Plan {} }
   latest = puzzle.deadline - (entry.outing.path.size - 1)
   entry.plan.stops == asked.stops and entry.plan.departure == max(0, min(asked.departure, latest))
 }
@@ -116,7 +116,7 @@ pub fn Schedule.set_plan(edit self, person: Person, plan: Plan) {
 
 // This is far quicker than `set_plan`, which has to find the way again.
 pub fn Schedule.set_departure(edit self, place: Int, departure: Int) {
-  require 0 <= place < @entries.size and @entries[place].resident.destination is not none
+  require 0 <= place < @entries.size and @entries[place].resident.is_walker()
   require 0 <= departure <= @puzzle.deadline - @entries[place].outing.duration()
 
   @entries[place].plan.departure = departure
@@ -131,7 +131,7 @@ pub proof fn has_one_path(one: Schedule, other: Schedule, place: Int) {
 
   spec entry = one.entries[place]
   spec path = entry.outing.path
-  if entry.resident.destination is none { return }
+  if not entry.resident.is_walker() { return }
   has_one_best_tour(
     one.puzzle.setting.town,
     path,
@@ -152,7 +152,7 @@ pub proof fn stops_are_possible(plans: Schedule, place: Int) {
 
   spec entry = plans.entries[place]
   spec path = entry.outing.path
-  if entry.resident.destination is none { return }
+  if not entry.resident.is_walker() { return }
   best_tour_is_a_tour(
     plans.puzzle.setting.town,
     path,

@@ -59,7 +59,7 @@ fn describe(spot: Spot) -> Text {
 fn passersby(spot: Spot) -> List<Text> {
   game.schedule.entries.filter_map(entry => {
     times = entry.outing.minutes_at(spot).map(clock_time)
-    if times.is_empty() or entry.resident.destination is none { return none }
+    if times.is_empty() or not entry.resident.is_walker() { return none }
     "{entry.resident.person.title} at {times.join(" and ")}"
   })
 }

@@ -49,13 +49,7 @@ view Row(entry: Entry) {
   live person = entry.resident.person
 
   <li class="person-{@person.name}" class.chosen={@person == game.selected}>
-    if entry.resident.destination is none {
-      <div class="who"><Name person={@person}/></div>
-      <p class="muted stays">
-        if @person == :viola { "Listens at her window" } else { "Stays on her perch" }
-      </p>
-      <div class="track at-home"><Marks person={@person}/></div>
-    } else {
+    if entry.resident.is_walker() {
       <button
         class="plain who"
         aria-pressed={@person == game.selected}
@@ -71,6 +65,12 @@ view Row(entry: Entry) {
         aria-pressed={game.pins.has(@person)}
         on.click={game.toggle_pin(@person)}
       />
+    } else {
+      <div class="who"><Name person={@person}/></div>
+      <p class="muted stays">
+        if @person == :viola { "Listens at her window" } else { "Stays on her perch" }
+      </p>
+      <div class="track at-home"><Marks person={@person}/></div>
     }
   </li>
 }

@@ -48,7 +48,7 @@ view Earshot(entry: Entry) {
 
 // A press on another walker chooses them, and so mustn't also put a stop under their feet.
 fn pick(entry: Entry, event: PointerEvent) {
-  if entry.resident.destination is none or entry.resident.person == game.selected { return }
+  if not entry.resident.is_walker() or entry.resident.person == game.selected { return }
   event.stop_propagation()
   game.select(entry.resident.person)
 }

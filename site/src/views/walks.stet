@@ -6,7 +6,7 @@ import ./handoffs { Handoffs }
 
 pub view Walks() {
   for entry in game.schedule.entries key entry.resident.person {
-    if entry.resident.destination is not none and entry.resident.person != game.selected {
+    if entry.resident.is_walker() and entry.resident.person != game.selected {
       <Walk entry={entry}/>
     }
   }

@@ -69,7 +69,7 @@ proof fn line_up(plans: Schedule, goal: Schedule) {
   claim every i, entry in plans.entries { goal.entries.has(entry) == (goal.entries[i] == entry) }
 
   claim every i, entry in plans.entries {
-    if entry.resident.destination is none { goal.entries[i] == entry }
+    if not entry.resident.is_walker() { goal.entries[i] == entry }
   }
 }
 

@@ -7,7 +7,7 @@ spec fn covers(spots: [Spot], plans: Schedule, person: Person, minute: Int) -> B
 }
 
 spec fn can_move(resident: Resident, from: Spot, to: Spot) -> Bool {
-  if resident.destination is none { from == to } else { from.is_beside(to) }
+  if resident.is_walker() { from.is_beside(to) } else { from == to }
 }
 
 // Whoever has a tune on one tile still has it on each that they could be on a minute later.
