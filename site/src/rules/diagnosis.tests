@@ -37,8 +37,8 @@ fn makes_melody(morning: Puzzle, line: [Person]) -> Bool {
   notes == morning.song.opening
 }
 
-// Checks this member, and everyone who could come after them, against rule 8. `ways` are the lines
-// that make the melody and can be walked. Returns how many lineages it checked.
+// Checks this member, and everyone who could come after them, against rules 7 and 8. `ways` are the
+// lines that make the melody and can be walked. Returns how many lineages it checked.
 fn check_from(
   morning: Puzzle,
   recipes: Recipes,
